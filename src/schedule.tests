@@ -1,0 +1,68 @@
+fn minutes(text: Str) -> List<Int> { parse_field(:minute, text).values }
+
+test "numbers, lists, ranges and steps" {
+  expect minutes("07") == [7]
+  expect minutes("*").size == 60
+  expect minutes("30,5,5") == [5, 30]
+  expect minutes("57-59") == [57, 58, 59]
+  expect minutes("*/25") == [0, 25, 50]
+  expect minutes("*/90") == [0]
+  expect minutes("3-20/8,1-4") == [1, 2, 3, 4, 11, 19]
+  expect parse_field(:day_of_month, "*/10").values == [1, 11, 21, 31]
+  expect parse_field(:month, "*/6").values == [1, 7]
+}
+
+test "each field has its own range" {
+  (kind, low, high) = each(
+    (FieldKind.minute, 0, 59),
+    (FieldKind.hour, 0, 23),
+    (FieldKind.day_of_month, 1, 31),
+    (FieldKind.month, 1, 12),
+    (FieldKind.weekday, 0, 7),
+  )
+  expect parse_field(kind, "{low},{high}").values == [low, high]
+  expect parse_field(kind, "{high + 1}") fails BadField { mistake: :out_of_range, .. }
+  expect parse_field(kind, "{low - 1}") fails BadField { .. }
+}
+
+test "mistakes and extensions are refused" {
+  expect minutes(
+    each("", "1,", "mon", "L", "?", "5#3", "+5", "1-", "1-2-3", "*-5", "1~5")
+  ) fails BadField { mistake: :not_a_number, .. }
+  expect minutes("99999999999999999999") fails BadField { mistake: :out_of_range, .. }
+  expect minutes("50-10") fails BadField { mistake: :backward_range, .. }
+  expect minutes(each("*/0", "*/", "*/-1", "*/+1", "*/2/2")) fails BadField {
+    mistake: :bad_step,
+    ..,
+  }
+
+  expect minutes("5/15") fails BadField { mistake: :stray_step, .. }
+}
+
+// March 2026 starts on a Sunday.
+fn match_in_march(line: Str, day: Int) -> DayMatch? {
+  parse(line.words().list()).match_day(Date { year: 2026, month: 3, day })
+}
+
+fn days_in_march(line: Str) -> List<Int> {
+  List.filled_by(31, index => index + 1).filter(day => match_in_march(line, day) is not none)
+}
+
+test "one restricted field decides the day" {
+  expect days_in_march("0 0 13 * *") == [13]
+  expect days_in_march(each("0 0 * * 0", "0 0 * * 7")) == [1, 8, 15, 22, 29]
+  expect days_in_march("0 0 * 4 *") == []
+}
+
+test "either of two restricted day fields is enough, within the month" {
+  expect days_in_march("0 0 1,10 * 0") == [1, 8, 10, 15, 22, 29]
+  expect days_in_march("0 0 1,10 4 0") == []
+  expect match_in_march("0 0 1,10 * 0", 1) == DayMatch { by_day: true, by_weekday: true }
+  expect match_in_march("0 0 1,10 * 0", 8) == DayMatch { by_day: false, by_weekday: true }
+  expect match_in_march("0 0 1,10 * 0", 10) == DayMatch { by_day: true, by_weekday: false }
+}
+
+test "a field that starts with a star doesn't count as restricted" {
+  expect days_in_march("0 0 */2 * 1") == [9, 23]
+  expect days_in_march("0 0 1-31/2 * 1").size == 19
+}
