@@ -1,1 +1,64 @@
-fn main() {}
+// cronclash: reads the command line and the crontab files, and prints the report.
+import cli
+import io
+import system
+import ./crontab { Entry }
+import ./refusal { Refusal }
+import ./report
+
+// Explains which cron jobs overlap, and which runs are skipped or repeated when the clocks change.
+data Options {
+  files: Files,  // crontab files, or - for standard input
+}
+
+type Files = List<cli.FileOrDash> where it.size > 0
+
+Options is cli.Cli { files as "FILE" }
+
+fn is_same_input(a: cli.FileOrDash, b: cli.FileOrDash) -> Bool {
+  if a.path() is some(first) and b.path() is some(second) { return io.is_same_file(first, second) }
+  a.text() == b.text()
+}
+
+fn read_crontab(file: cli.FileOrDash, earlier: [cli.FileOrDash]) -> List<Entry> {
+  name = if file.path() is none { "stdin" } else { file.text() }
+  reader = io.reader_or_stdin(file.path())
+  bytes = reader.read_all()
+
+  // Each of its jobs would seem to collide with its own copy.
+  if earlier.any(other => is_same_input(other, file)) { fail Refusal("{name} was given twice") }
+
+  // Old crontabs have comments and commands in other encodings, which don't affect the schedule.
+  crontab.parse(name, bytes.utf8_lossy())
+}
+
+fn read_crontabs(files: [cli.FileOrDash]) -> List<Entry> {
+  var entries = List<Entry>(), messages = List<Text>()
+  for index, file in files {
+    entries.append(read_crontab(file, files[..index])) catch failure {
+      match failure {
+        Refusal(refusal) => messages.extend(refusal.messages)
+        io.Error(error) => messages.push(error.unquoted())
+      }
+    }
+  }
+
+  if not messages.is_empty() { fail Refusal { messages } }
+  entries
+}
+
+fn explain(options: Options) -> Text { report.write(read_crontabs(options.files)) }
+
+fn main() -> u8 {
+  options = cli.read<Options>("cronclash") catch e { return cli.report(e) }
+  text = explain(options) catch refusal {
+    for message in refusal.messages { Log.line("cronclash: {system.unquoted_line(message)}") }
+    return 2
+  }
+
+  io.write_stdout(text) catch e {
+    return io.report(3, "cronclash: the report is incomplete: {e}")
+  }
+
+  0
+}
