@@ -1,9 +1,16 @@
 // Reads the jobs out of a crontab file.
+import ./lengths { Length }
 import ./refusal { Refusal }
 import ./schedule { Schedule }
 
 // A line that schedules a job. `place` is its FILE:LINE, and `fields` is its schedule as written.
-pub data Entry { place: Text, fields: Text, schedule: Schedule, command: Text }
+pub data Entry {
+  place: Text,
+  fields: Text,
+  schedule: Schedule,
+  command: Text,
+  noted_duration: Length?,
+}
 
 // These variables move a job's start, so a report that passed over them would be wrong.
 const timing_variables: List<Text> = ["CRON_TZ", "RANDOM_DELAY"]
@@ -21,7 +28,18 @@ fn variable_name(line: Str) -> Str? {
   if value is not none and is_name { name } else { none }
 }
 
-fn parse_entry(place: Str, line: Str) -> Entry {
+// Reads a comment such as `# duration: 45m`, and returns none for any other line.
+fn parse_duration_comment(line: Str) -> Length? {
+  comment = try line.trim().strip_prefix("#")
+  (label, value) = comment.cut(':')
+  if not label.trim().equals_no_case_ascii("duration") { return none }
+  lengths.parse((try value).trim())
+    else fail BadLine { message: "bad duration on the line above: {lengths.advice}" }
+}
+
+// Only the line just above can give the duration, so that a job that's commented out doesn't leave
+// its duration to the next one.
+fn parse_entry(place: Str, line: Str, line_above: Str) -> Entry {
   if line.starts_with("@") {
     fail BadLine { message: "nicknames such as @daily aren't supported: use five time fields" }
   }
@@ -35,12 +53,14 @@ fn parse_entry(place: Str, line: Str) -> Entry {
   }
 
   parsed = schedule.parse(fields) catch bad { fail BadLine { message: bad.message() } }
-  Entry { place, fields: fields.join(" "), schedule: parsed, command: rest }
+  noted_duration = parse_duration_comment(line_above)
+  Entry { place, fields: fields.join(" "), schedule: parsed, command: rest, noted_duration }
 }
 
 pub fn parse(file_name: Str, text: Str) -> List<Entry> {
   var entries = List<Entry>(), messages = List<Text>()
-  for index, untrimmed in text.lines() {
+  lines = text.lines()
+  for index, untrimmed in lines {
     line = untrimmed.trim()
     place = "{file_name}:{index + 1}"
     if line.is_empty() or line.starts_with("#") { continue }
@@ -53,7 +73,10 @@ pub fn parse(file_name: Str, text: Str) -> List<Entry> {
       continue
     }
 
-    entries.push(parse_entry(place, line)) catch bad { messages.push("{place}: {bad.message}") }
+    line_above = if index > 0 { lines[index - 1] } else { "" }
+    entries.push(parse_entry(place, line, line_above)) catch bad {
+      messages.push("{place}: {bad.message}")
+    }
   }
 
   if not messages.is_empty() { fail Refusal { messages } }

@@ -28,3 +28,10 @@ test "every line that can't be read is reported" {
     "tab:6: CRON_TZ changes when jobs start, and isn't supported",
   ]
 }
+
+test "a duration comment applies only to the line just below it" {
+  text = "#Duration: 45m\n0 1 * * * a\n0 2 * * * b\n# duration: 1h\n# 0 3 * * * off\n0 4 * * * c"
+  expect parse("tab", text).map(entry => entry.noted_duration) == [some(2700), none, none]
+  expect problems("# duration: long\n0 1 * * * a")
+    == ["tab:2: bad duration on the line above: {lengths.advice}"]
+}

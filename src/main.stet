@@ -3,17 +3,24 @@ import cli
 import io
 import system
 import ./crontab { Entry }
+import ./jobs
 import ./refusal { Refusal }
 import ./report
 
 // Explains which cron jobs overlap, and which runs are skipped or repeated when the clocks change.
 data Options {
   files: Files,  // crontab files, or - for standard input
+  durations: List<Text>,  // how long a job takes. JOB is FILE:LINE or part of a command: backup=45m
+  default_duration: Text?,  // how long a job takes if no --duration or "# duration:" comment says
 }
 
 type Files = List<cli.FileOrDash> where it.size > 0
 
-Options is cli.Cli { files as "FILE" }
+Options is cli.Cli {
+  files as "FILE",
+  durations as "--duration JOB=LENGTH",
+  default_duration as "--default-duration LENGTH"
+}
 
 fn is_same_input(a: cli.FileOrDash, b: cli.FileOrDash) -> Bool {
   if a.path() is some(first) and b.path() is some(second) { return io.is_same_file(first, second) }
@@ -47,7 +54,10 @@ fn read_crontabs(files: [cli.FileOrDash]) -> List<Entry> {
   entries
 }
 
-fn explain(options: Options) -> Text { report.write(read_crontabs(options.files)) }
+fn explain(options: Options) -> Text {
+  entries = read_crontabs(options.files)
+  report.write(jobs.with_durations(entries, options.durations, options.default_duration))
+}
 
 fn main() -> u8 {
   options = cli.read<Options>("cronclash") catch e { return cli.report(e) }

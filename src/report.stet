@@ -1,6 +1,8 @@
 // Words the report.
 import unicode
 import ./crontab { Entry }
+import ./jobs { Job }
+import ./lengths
 
 // Lines up the rows, and indents them. Text from a crontab can't send controls to the terminal.
 fn columns(rows: [List<Text>], indent: Int) -> Text {
@@ -12,11 +14,18 @@ fn columns(rows: [List<Text>], indent: Int) -> Text {
 // A tab is common in a command, and would otherwise be shown as a damaged character.
 fn command_text(entry: Entry) -> Text { entry.command.replace("\t", " ") }
 
-fn jobs_section(entries: [Entry]) -> Text {
-  if entries.is_empty() { return "JOBS\n  None.\n" }
-  var rows: List<List<Text>> = [["line", "schedule", "command"]]
-  for entry in entries { rows.push([entry.place, entry.fields, command_text(entry)]) }
+fn duration_text(job: Job) -> Text {
+  lengths.format(job.duration) + if job.has_default_duration { " (default)" } else { "" }
+}
+
+fn jobs_section(jobs: [Job]) -> Text {
+  if jobs.is_empty() { return "JOBS\n  None.\n" }
+  var rows: List<List<Text>> = [["line", "takes", "schedule", "command"]]
+  for job in jobs {
+    rows.push([job.entry.place, duration_text(job), job.entry.fields, command_text(job.entry)])
+  }
+
   "JOBS\n" + columns(rows, 2)
 }
 
-pub fn write(entries: [Entry]) -> Text { jobs_section(entries) }
+pub fn write(jobs: [Job]) -> Text { jobs_section(jobs) }
