@@ -1,0 +1,113 @@
+// The local clock: what it reads at each real instant, and when it shows each reading.
+
+// Real time, in seconds since 1970 began in UTC.
+pub type Instant = Int
+
+// A date and time as the local clock shows it, in seconds since it showed 1970-01-01 00:00.
+pub type Reading = Int
+
+pub const day_seconds = 86_400
+
+// How many seconds the clock is ahead of UTC.
+pub type Offset = Int where -day_seconds < it < day_seconds
+
+pub data Change { at: Instant, before: Offset, after: Offset }
+
+// A change skips or repeats the readings from `low` up to, but not including, `high`.
+pub fn Change.low(self) -> Reading { @at + min(@before, @after) }
+
+pub fn Change.high(self) -> Reading { @at + max(@before, @after) }
+
+pub type Clock { pub readonly first_offset: Offset, pub readonly changes: List<Change> }
+  claim every i in 0..@changes.size {
+    @changes[i].before == if i == 0 { @first_offset } else { @changes[i - 1].after }
+  }
+
+  // No reading is disturbed by two changes, so none is shown more than twice.
+  claim every j in 0..@changes.size {
+    every i in 0..j { is_well_before(@changes[i], @changes[j]) }
+  }
+
+spec fn is_well_before(a: Change, b: Change) -> Bool {
+  a.at < b.at and a.at + max(a.before, a.after) <= b.at + min(b.before, b.after)
+}
+
+pub fn Clock.new(first_offset: Offset) -> Clock { Clock { first_offset, changes: [] } }
+
+// The offset once `count` of the changes have happened.
+fn Clock.offset_after(self, count: Int) -> Offset {
+  if count == 0 { @first_offset } else { @changes[count - 1].after }
+}
+
+pub fn Clock.last_offset(self) -> Offset { @offset_after(@changes.size) }
+
+// Returns false, and adds nothing, unless the change comes well after the last one.
+pub fn Clock.add_change(edit self, at: Instant, after: Offset) -> Bool {
+  change = Change { at, before: @last_offset(), after }
+  if @changes.last() is some(last) and (at <= last.at or change.low() < last.high()) {
+    return false
+  }
+
+  @changes.push(change)
+  true
+}
+
+fn Clock.changes_by(self, instant: Instant) -> Int {
+  claim 0 <= result <= @changes.size
+  claim every i in 0..@changes.size { (i < result) == (@changes[i].at <= instant) }
+
+  @changes.partition_point(change => change.at <= instant)
+}
+
+pub fn Clock.offset_at(self, instant: Instant) -> Offset {
+  // Each change sets the offset from its own instant until the next change.
+  claim if every change in @changes { instant < change.at } { result == @first_offset }
+  claim every i in 0..@changes.size {
+    if @changes[i].at <= instant and (i + 1 == @changes.size or instant < @changes[i + 1].at) {
+      result == @changes[i].after
+    }
+  }
+
+  @offset_after(@changes_by(instant))
+}
+
+// When the clock shows a reading. One that's skipped holds the instant of the jump.
+pub type Showing = once(Instant) | twice(Instant, Instant) | skipped(Instant)
+
+pub fn Clock.find(self, reading: Reading) -> Showing {
+  // These are all of the instants at which the clock shows the reading, and no others.
+  claim every instant: Instant {
+    (instant + @offset_at(instant) == reading) == match result {
+      :once(only) => instant == only
+      :twice(first, second) => instant == first or instant == second
+      :skipped(_) => false
+    }
+  }
+
+  claim if result is :twice(first, second) { first < second }
+
+  passed = @changes.partition_point(change => change.high() <= reading)
+  if @changes.get(passed) is some(change) and change.low() <= reading {
+    if change.after > change.before { return :skipped(change.at) }
+    return :twice(reading - change.before, reading - change.after)
+  }
+
+  :once(reading - @offset_after(passed))
+}
+
+// Real time from `start` up to, but not including, `end`.
+pub data Span { start: Instant, end: Instant }
+
+// The shortest span that has every showing of the readings from `first` up to `until`.
+pub fn Clock.span_of(self, first: Reading, until: Reading) -> Span {
+  start = match @find(first) {
+    :once(instant) | :twice(instant, _) | :skipped(instant) => instant
+  }
+
+  end = match @find(until - 1) {
+    :once(instant) | :twice(_, instant) => instant + 1
+    :skipped(jump) => jump
+  }
+
+  Span { start, end }
+}
