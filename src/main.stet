@@ -2,7 +2,10 @@
 import cli
 import io
 import system
+import time { Date }
+import ./clock_options
 import ./crontab { Entry }
+import ./inquiry { Inquiry }
 import ./jobs
 import ./refusal { Refusal }
 import ./report
@@ -10,6 +13,10 @@ import ./report
 // Explains which cron jobs overlap, and which runs are skipped or repeated when the clocks change.
 data Options {
   files: Files,  // crontab files, or - for standard input
+  from: Date,  // the first local date, as in 2026-03-29
+  to: Date?,  // the last local date, which is included (by default, the same as --from)
+  offset: Text,  // the clock's offset from UTC before any --change, as in +01:00
+  changes: List<Text>,  // on reaching WHEN, the clock moves to OFFSET: 2026-03-29T02:00=+02:00
   durations: List<Text>,  // how long a job takes. JOB is FILE:LINE or part of a command: backup=45m
   default_duration: Text?,  // how long a job takes if no --duration or "# duration:" comment says
 }
@@ -18,6 +25,10 @@ type Files = List<cli.FileOrDash> where it.size > 0
 
 Options is cli.Cli {
   files as "FILE",
+  from as "--from DATE",
+  to as "--to DATE",
+  offset as "--offset OFFSET",
+  changes as "--change WHEN=OFFSET",
   durations as "--duration JOB=LENGTH",
   default_duration as "--default-duration LENGTH"
 }
@@ -54,10 +65,16 @@ fn read_crontabs(files: [cli.FileOrDash]) -> List<Entry> {
   entries
 }
 
-fn explain(options: Options) -> Text {
+fn read_inquiry(options: Options) -> Inquiry {
+  last_date = options.to else options.from
+  if last_date.is_before(options.from) { fail Refusal("--to is before --from") }
+  clock = clock_options.from_changes(options.offset, options.changes)
   entries = read_crontabs(options.files)
-  report.write(jobs.with_durations(entries, options.durations, options.default_duration))
+  timed = jobs.with_durations(entries, options.durations, options.default_duration)
+  Inquiry { jobs: timed, clock, first_date: options.from, last_date }
 }
+
+fn explain(options: Options) -> Text { report.write(read_inquiry(options)) }
 
 fn main() -> u8 {
   options = cli.read<Options>("cronclash") catch e { return cli.report(e) }

@@ -4,6 +4,9 @@ import server/scenarios { CommandResult, run_command, write_file }
 const ops = "# duration: 1h\n30 1 * * * backup --full\n"
 const billing = "0 3 1 * 0 billing\n"
 
+const berlin = "--offset +01:00 --change 2026-03-29T02:00=+02:00 --change 2026-10-25T03:00=+01:00"
+const plain_day = "--from 2026-03-01 --offset +00:00"
+
 fn with_crontabs(scene: fn()) {
   scenarios.run(main, autostart: false, files: [("ops", ops), ("billing", billing)], scene)
 }
@@ -14,22 +17,29 @@ fn refused(messages: [Str]) -> CommandResult {
 
 test "jobs are listed from files and standard input" with scenarios {
   expected = """
+    Cron runs from Sat 2026-03-28 through Sun 2026-03-29, local time (starting at UTC+01:00)
+
     JOBS
       line     takes          schedule    command
       ops:2    1h             30 1 * * *  backup --full
       stdin:1  20m (default)  0 3 1 * 0   billing
 
+    CLOCK CHANGES
+      At Sun 2026-03-29 02:00 the clock jumps forward to 03:00 (+01:00 to +02:00).
+
     """
   with_crontabs(() => {
-    expect run_command("ops - --default-duration 20m", input: billing)
-      == CommandResult { stdout: expected }
+    expect run_command(
+      "ops - --from 2026-03-28 --to 2026-03-29 {berlin} --default-duration 20m",
+      input: billing,
+    ) == CommandResult { stdout: expected }
   })
 }
 
 test "problems in all the files are reported together, with no report" with scenarios {
   with_crontabs(() => {
     write_file("bad", "0 2 * *\n")
-    expect run_command("missing ops bad ./ops") == refused([
+    expect run_command("missing ops bad ./ops {plain_day}") == refused([
       "missing: no such file or folder",
       "bad:1: expected five time fields and a command",
       "./ops was given twice",
@@ -39,8 +49,18 @@ test "problems in all the files are reported together, with no report" with scen
 
 test "a crontab can't send controls to the terminal" with scenarios {
   with_crontabs(() => {
-    listed = run_command("- --duration a=1m", input: concat(["0 0 * * * a\u{1b}[2J\tb", [0xff]]))
+    listed = run_command("- --duration a=1m {plain_day}", input: concat([
+      "0 0 * * * a\u{1b}[2J\tb",
+      [0xff],
+    ]))
     expect listed.stdout.contains("a\u{fffd}[2J b\u{fffd}\n")
-    expect run_command("-", input: "\u{1b}c 0 * * * a").stderr.contains("\\x1bc")
+    expect run_command("- {plain_day}", input: "\u{1b}c 0 * * * a").stderr.contains("\\x1bc")
+  })
+}
+
+test "the dates have to be in order, and the clock has to be given" with scenarios {
+  with_crontabs(() => {
+    expect run_command("ops {plain_day} --to 2026-02-28") == refused(["--to is before --from"])
+    expect run_command("ops --from 2026-03-01").exit_code == 2
   })
 }

@@ -1,8 +1,11 @@
 // Words the report.
 import unicode
+import ./clock { Change }
 import ./crontab { Entry }
+import ./inquiry { Inquiry }
 import ./jobs { Job }
 import ./lengths
+import ./readings
 
 // Lines up the rows, and indents them. Text from a crontab can't send controls to the terminal.
 fn columns(rows: [List<Text>], indent: Int) -> Text {
@@ -28,4 +31,29 @@ fn jobs_section(jobs: [Job]) -> Text {
   "JOBS\n" + columns(rows, 2)
 }
 
-pub fn write(jobs: [Job]) -> Text { jobs_section(jobs) }
+fn heading(inquiry: Inquiry) -> Text {
+  first = readings.format_date(inquiry.first_date)
+  last = readings.format_date(inquiry.last_date)
+  dates = if first == last { "on {first}" } else { "from {first} through {last}" }
+  offset = readings.format_offset(inquiry.clock.offset_at(inquiry.span().start))
+  "Cron runs {dates}, local time (starting at UTC{offset})\n"
+}
+
+fn change_heading(change: Change) -> Text {
+  old_reading = change.at + change.before
+  new_reading = change.at + change.after
+  verb = if new_reading > old_reading { "jumps forward" } else { "goes back" }
+  offsets = "{readings.format_offset(change.before)} to {readings.format_offset(change.after)}"
+  target = readings.format_beside(new_reading, old_reading)
+  "  At {readings.format(old_reading)} the clock {verb} to {target} ({offsets}).\n"
+}
+
+fn changes_section(inquiry: Inquiry) -> Text {
+  parts = inquiry.changes().map(change => change_heading(change))
+  "CLOCK CHANGES\n" + if parts.is_empty() { "  None in this range.\n" } else { parts.join("\n") }
+}
+
+pub fn write(inquiry: Inquiry) -> Text {
+  sections: List<Text> = [heading(inquiry), jobs_section(inquiry.jobs), changes_section(inquiry)]
+  sections.join("\n")
+}

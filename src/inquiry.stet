@@ -1,0 +1,23 @@
+// What the administrator is asking about: some jobs, on a clock, over a range of dates.
+import time { Date }
+import ./clock { Change, Clock, Reading, Span, day_seconds }
+import ./jobs { Job }
+import ./readings
+
+// The range includes both of its dates.
+pub data Inquiry { jobs: List<Job>, clock: Clock, first_date: Date, last_date: Date }
+
+pub fn Inquiry.first_reading(self) -> Reading { readings.midnight(@first_date) }
+
+// The first reading after the range.
+pub fn Inquiry.end_reading(self) -> Reading { readings.midnight(@last_date) + day_seconds }
+
+// The range in real time.
+pub fn Inquiry.span(self) -> Span { @clock.span_of(@first_reading(), @end_reading()) }
+
+// The changes that skip or repeat some of the range.
+pub fn Inquiry.changes(self) -> List<Change> {
+  @clock.changes.filter(
+    change => change.low() < @end_reading() and @first_reading() < change.high()
+  )
+}
