@@ -71,6 +71,9 @@ pub fn Clock.offset_at(self, instant: Instant) -> Offset {
   @offset_after(@changes_by(instant))
 }
 
+// The first change after `instant`.
+pub fn Clock.next_change(self, instant: Instant) -> Change? { @changes.get(@changes_by(instant)) }
+
 // When the clock shows a reading. One that's skipped holds the instant of the jump.
 pub type Showing = once(Instant) | twice(Instant, Instant) | skipped(Instant)
 

@@ -21,3 +21,13 @@ pub fn Inquiry.changes(self) -> List<Change> {
     change => change.low() < @end_reading() and @first_reading() < change.high()
   )
 }
+
+pub fn Inquiry.longest_duration(self) -> Int { @jobs.map(job => job.duration).max() else 0 }
+
+// Whether every run that touches the range starts and ends in the years that a Date can hold.
+pub fn Inquiry.fits_calendar(self) -> Bool {
+  // Offsets can move a reading by less than two days.
+  reach = @longest_duration() + 2 * day_seconds
+  @first_reading() - reach >= readings.midnight(Date { year: 0, month: 1, day: 1 })
+    and @end_reading() + reach <= readings.midnight(Date { year: 9999, month: 12, day: 31 })
+}

@@ -5,6 +5,7 @@ import system
 import time { Date }
 import ./clock_options
 import ./crontab { Entry }
+import ./findings
 import ./inquiry { Inquiry }
 import ./jobs
 import ./refusal { Refusal }
@@ -71,10 +72,18 @@ fn read_inquiry(options: Options) -> Inquiry {
   clock = clock_options.from_changes(options.offset, options.changes)
   entries = read_crontabs(options.files)
   timed = jobs.with_durations(entries, options.durations, options.default_duration)
-  Inquiry { jobs: timed, clock, first_date: options.from, last_date }
+  asked = Inquiry { jobs: timed, clock, first_date: options.from, last_date }
+  if not asked.fits_calendar() {
+    fail Refusal("the dates, with the longest duration, reach the ends of the years 0 to 9999")
+  }
+
+  asked
 }
 
-fn explain(options: Options) -> Text { report.write(read_inquiry(options)) }
+fn explain(options: Options) -> Text {
+  asked = read_inquiry(options)
+  report.write(asked, findings.gather(asked))
+}
 
 fn main() -> u8 {
   options = cli.read<Options>("cronclash") catch e { return cli.report(e) }

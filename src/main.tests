@@ -20,9 +20,9 @@ test "jobs are listed from files and standard input" with scenarios {
     Cron runs from Sat 2026-03-28 through Sun 2026-03-29, local time (starting at UTC+01:00)
 
     JOBS
-      line     takes          schedule    command
-      ops:2    1h             30 1 * * *  backup --full
-      stdin:1  20m (default)  0 3 1 * 0   billing
+      line     runs  takes          schedule    command
+      ops:2    2     1h             30 1 * * *  backup --full
+      stdin:1  1     20m (default)  0 3 1 * 0   billing
 
     CLOCK CHANGES
       At Sun 2026-03-29 02:00 the clock jumps forward to 03:00 (+01:00 to +02:00).
@@ -62,5 +62,14 @@ test "the dates have to be in order, and the clock has to be given" with scenari
   with_crontabs(() => {
     expect run_command("ops {plain_day} --to 2026-02-28") == refused(["--to is before --from"])
     expect run_command("ops --from 2026-03-01").exit_code == 2
+  })
+}
+
+test "runs can't reach past the calendar" with scenarios {
+  arguments =
+    each("--from 0000-01-01", "--from 9999-12-31", "--from 2026-01-01 --duration ops:2=3000y")
+  with_crontabs(() => {
+    expect run_command("ops --offset +00:00 {arguments}")
+      == refused(["the dates, with the longest duration, reach the ends of the years 0 to 9999"])
   })
 }

@@ -2,6 +2,7 @@
 import unicode
 import ./clock { Change }
 import ./crontab { Entry }
+import ./findings { Findings }
 import ./inquiry { Inquiry }
 import ./jobs { Job }
 import ./lengths
@@ -21,11 +22,18 @@ fn duration_text(job: Job) -> Text {
   lengths.format(job.duration) + if job.has_default_duration { " (default)" } else { "" }
 }
 
-fn jobs_section(jobs: [Job]) -> Text {
+fn jobs_section(jobs: [Job], run_counts: [Int]) -> Text {
   if jobs.is_empty() { return "JOBS\n  None.\n" }
-  var rows: List<List<Text>> = [["line", "takes", "schedule", "command"]]
-  for job in jobs {
-    rows.push([job.entry.place, duration_text(job), job.entry.fields, command_text(job.entry)])
+  var rows: List<List<Text>> = [["line", "runs", "takes", "schedule", "command"]]
+  for index, job in jobs {
+    count = run_counts[index].with_commas()
+    rows.push([
+      job.entry.place,
+      count,
+      duration_text(job),
+      job.entry.fields,
+      command_text(job.entry),
+    ])
   }
 
   "JOBS\n" + columns(rows, 2)
@@ -53,7 +61,11 @@ fn changes_section(inquiry: Inquiry) -> Text {
   "CLOCK CHANGES\n" + if parts.is_empty() { "  None in this range.\n" } else { parts.join("\n") }
 }
 
-pub fn write(inquiry: Inquiry) -> Text {
-  sections: List<Text> = [heading(inquiry), jobs_section(inquiry.jobs), changes_section(inquiry)]
+pub fn write(inquiry: Inquiry, findings: Findings) -> Text {
+  sections: List<Text> = [
+    heading(inquiry),
+    jobs_section(inquiry.jobs, findings.run_counts),
+    changes_section(inquiry),
+  ]
   sections.join("\n")
 }

@@ -1,0 +1,63 @@
+// Expands schedules into runs in real time.
+import ./clock { Instant, Offset, Reading, Span, day_seconds }
+import ./inquiry { Inquiry }
+import ./readings
+import ./schedule { Schedule }
+
+// `job` is a position in the inquiry's jobs, and `offset` is the clock's at `start`. A run is going
+// from `start` up to, but not including, `end`.
+pub data Run { job: Size, start: Instant, end: Instant, offset: Offset } where start < end
+
+// The time that the crontab asked for.
+pub fn Run.reading(self) -> Reading { @start + @offset }
+
+// The readings from `first` up to `until` that the schedule names, in order.
+pub fn due_readings(schedule: Schedule, first: Reading, until: Reading) -> List<Reading> {
+  var due = List<Reading>()
+  for day in first.floor_div(day_seconds)..until.ceil_div(day_seconds) {
+    midnight = day * day_seconds
+    if schedule.match_day(readings.date_of(midnight)) is none { continue }
+    for hour in schedule.hours.values {
+      for minute in schedule.minutes.values {
+        reading = midnight + hour * 3600 + minute * 60
+        if first <= reading < until { due.push(reading) }
+      }
+    }
+  }
+
+  due
+}
+
+// The runs that start during `stretch` and are still going at `wanted_from` or later, in order of
+// their starts. The clock has `offset` for the whole stretch.
+fn runs_in(inquiry: Inquiry, stretch: Span, offset: Offset, wanted_from: Instant) -> List<Run> {
+  var found = List<Run>()
+  for index, job in inquiry.jobs {
+    earliest = max(stretch.start, wanted_from - job.duration + 1)
+    for reading in due_readings(job.entry.schedule, earliest + offset, stretch.end + offset) {
+      start = reading - offset
+      found.push(Run { job: index, start, end: start + job.duration, offset })
+    }
+  }
+
+  found.sort_by_int(run => run.start)
+  found
+}
+
+// Visits each run that's going at some time in the range, in order of their starts, including those
+// that began before it. It follows real time, so it never meets a reading that's skipped, and it
+// meets one that's repeated twice. Only a day's runs are in memory at once.
+pub fn each_run(inquiry: Inquiry, visit: fn(Run)) {
+  span = inquiry.span()
+  if span.end <= span.start { return }  // The clock jumped over the whole range.
+
+  var now = span.start - inquiry.longest_duration()
+  while now < span.end {
+    offset = inquiry.clock.offset_at(now)
+    next_midnight = now + day_seconds - (now + offset).floor_mod(day_seconds)
+    var end = min(next_midnight, span.end)
+    if inquiry.clock.next_change(now) is some(change) { end = min(end, change.at) }
+    for run in runs_in(inquiry, Span { start: now, end }, offset, span.start) { visit(run) }
+    now = end
+  }
+}
