@@ -20,6 +20,8 @@ data Options {
   changes: List<Text>,  // on reaching WHEN, the clock moves to OFFSET: 2026-03-29T02:00=+02:00
   durations: List<Text>,  // how long a job takes. JOB is FILE:LINE or part of a command: backup=45m
   default_duration: Text?,  // how long a job takes if no --duration or "# duration:" comment says
+  limit: Size = 3,  // how many of each recurring overlap, skip or repeat to list
+  all: Bool,  // list them all
 }
 
 type Files = List<cli.FileOrDash> where it.size > 0
@@ -82,7 +84,8 @@ fn read_inquiry(options: Options) -> Inquiry {
 
 fn explain(options: Options) -> Text {
   asked = read_inquiry(options)
-  report.write(asked, findings.gather(asked))
+  limit = if options.all { Size.largest() } else { options.limit }
+  report.write(asked, findings.gather(asked), limit)
 }
 
 fn main() -> u8 {

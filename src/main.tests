@@ -26,6 +26,13 @@ test "jobs are listed from files and standard input" with scenarios {
 
     CLOCK CHANGES
       At Sun 2026-03-29 02:00 the clock jumps forward to 03:00 (+01:00 to +02:00).
+        No run in this range is due in that time.
+
+    ASSUMPTIONS
+      Real schedulers vary around clock changes. This report assumes one that follows the clock:
+      a run in time that's jumped over is skipped, and a run in time that occurs twice runs twice.
+      Yours may instead run a skipped job just after the jump, or run a repeated job only once.
+      Each run starts on time, even if the last is still going, and takes its duration in real time.
 
     """
   with_crontabs(() => {

@@ -1,8 +1,9 @@
 // Words the report.
 import unicode
-import ./clock { Change }
+import ./clock { Change, Offset, Reading }
 import ./crontab { Entry }
-import ./findings { Findings }
+import ./day_reasons
+import ./findings { ChangeEffects, Disturbed, Findings }
 import ./inquiry { Inquiry }
 import ./jobs { Job }
 import ./lengths
@@ -56,16 +57,77 @@ fn change_heading(change: Change) -> Text {
   "  At {readings.format(old_reading)} the clock {verb} to {target} ({offsets}).\n"
 }
 
-fn changes_section(inquiry: Inquiry) -> Text {
-  parts = inquiry.changes().map(change => change_heading(change))
+fn job_lines(jobs: [Job], indent: Int) -> Text {
+  columns(jobs.map(job => [job.entry.place, job.entry.fields, command_text(job.entry)]), indent)
+}
+
+fn day_reason(job: Job, reading: Reading) -> Text {
+  day_reasons.explain(job.entry.schedule, readings.date_of(reading))
+}
+
+fn reading_with_offset(reading: Reading, offset: Offset) -> Text {
+  "{readings.format(reading)} {readings.format_offset(offset)}"
+}
+
+fn left_out(count: Int, indent: Int) -> Text {
+  if count == 0 { return "" }
+  "{" ".repeat(indent)}... and {count.with_commas()} more (--all lists them)\n"
+}
+
+fn disturbed_runs(inquiry: Inquiry, disturbed: Disturbed, limit: Size) -> Text {
+  job = inquiry.jobs[disturbed.job]
+  listed = disturbed.readings.first_items(limit)
+  var rows = List<List<Text>>()
+  for reading in listed {
+    reason = day_reason(job, reading)
+    match inquiry.clock.find(reading) {
+      :skipped(_) => rows.push(["skipped", readings.format(reading), reason])
+      :twice(first, second) => {
+        rows.push(["repeated, 1st run", reading_with_offset(reading, reading - first), reason])
+        rows.push(["repeated, 2nd run", reading_with_offset(reading, reading - second), reason])
+      }
+      :once(_) => panic("a change skips or repeats each reading from its low to its high")
+    }
+  }
+
+  job_lines([job], 4) + columns(rows, 6) + left_out(disturbed.readings.size - listed.size, 6)
+}
+
+fn change_part(inquiry: Inquiry, effects: ChangeEffects, limit: Size) -> Text {
+  var text = change_heading(effects.change)
+  if effects.disturbed.is_empty() { text.add("    No run in this range is due in that time.\n") }
+  for disturbed in effects.disturbed { text.add(disturbed_runs(inquiry, disturbed, limit)) }
+  text
+}
+
+fn changes_section(inquiry: Inquiry, changes: [ChangeEffects], limit: Size) -> Text {
+  parts = changes.map(effects => change_part(inquiry, effects, limit))
   "CLOCK CHANGES\n" + if parts.is_empty() { "  None in this range.\n" } else { parts.join("\n") }
 }
 
-pub fn write(inquiry: Inquiry, findings: Findings) -> Text {
+const assumptions = """
+  ASSUMPTIONS
+    Real schedulers vary around clock changes. This report assumes one that follows the clock:
+    a run in time that's jumped over is skipped, and a run in time that occurs twice runs twice.
+    Yours may instead run a skipped job just after the jump, or run a repeated job only once.
+    Each run starts on time, even if the last is still going, and takes its duration in real time.
+
+  """
+
+fn assumptions_section(jobs: [Job]) -> Text {
+  surprising = jobs.filter(job => day_reasons.needs_both_fields(job.entry.schedule))
+  if surprising.is_empty() { return assumptions }
+  note = "As in crontab(5), a day field that starts with * isn't restricted, so both must match in:"
+  "{assumptions}  {note}\n{job_lines(surprising, 4)}"
+}
+
+// `limit` is the most entries that any list of recurring events shows.
+pub fn write(inquiry: Inquiry, findings: Findings, limit: Size) -> Text {
   sections: List<Text> = [
     heading(inquiry),
     jobs_section(inquiry.jobs, findings.run_counts),
-    changes_section(inquiry),
+    changes_section(inquiry, findings.changes, limit),
+    assumptions_section(inquiry.jobs),
   ]
   sections.join("\n")
 }
