@@ -85,7 +85,7 @@ fn read_inquiry(options: Options) -> Inquiry {
 fn explain(options: Options) -> Text {
   asked = read_inquiry(options)
   limit = if options.all { Size.largest() } else { options.limit }
-  report.write(asked, findings.gather(asked), limit)
+  report.write(asked, findings.gather(asked, limit), limit)
 }
 
 fn main() -> u8 {

@@ -15,7 +15,8 @@ fn refused(messages: [Str]) -> CommandResult {
   CommandResult { exit_code: 2, stderr: messages.map(line => "cronclash: {line}\n").join("") }
 }
 
-test "jobs are listed from files and standard input" with scenarios {
+test "why the backup and the billing job ran together, from a file and standard input"
+    with scenarios {
   expected = """
     Cron runs from Sat 2026-03-28 through Sun 2026-03-29, local time (starting at UTC+01:00)
 
@@ -23,6 +24,14 @@ test "jobs are listed from files and standard input" with scenarios {
       line     runs  takes          schedule    command
       ops:2    2     1h             30 1 * * *  backup --full
       stdin:1  1     20m (default)  0 3 1 * 0   billing
+
+    OVERLAPS
+      ops:2 and stdin:1 overlap once, for 20m.
+        ops:2    30 1 * * *  backup --full
+        stdin:1  0 3 1 * 0   billing
+        Sun 2026-03-29 03:00 +02:00 for 20m, only because the clock changed
+          ops:2    Sun 2026-03-29 01:30 +01:00 to 03:30 +02:00  any day matches
+          stdin:1  Sun 2026-03-29 03:00 +02:00 to 03:20         weekday (Sun) matched, not day of month
 
     CLOCK CHANGES
       At Sun 2026-03-29 02:00 the clock jumps forward to 03:00 (+01:00 to +02:00).
@@ -78,5 +87,14 @@ test "runs can't reach past the calendar" with scenarios {
   with_crontabs(() => {
     expect run_command("ops --offset +00:00 {arguments}")
       == refused(["the dates, with the longest duration, reach the ends of the years 0 to 9999"])
+  })
+}
+
+test "--limit and --all choose how many overlaps are listed" with scenarios {
+  (option, expected) = each(("", 3), ("--limit 0", 0), ("--limit 5", 5), ("--all", 24))
+  with_crontabs(() => {
+    ran = run_command("- {plain_day} --duration sync=61m {option}", input: "0 * * * * sync")
+    expect ran.stdout.contains("its own later start 24 times, for up to 1m.")
+    expect ran.stdout.count("+00:00 for 1m\n") == expected
   })
 }

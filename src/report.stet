@@ -1,13 +1,15 @@
 // Words the report.
 import unicode
-import ./clock { Change, Offset, Reading }
+import ./clock { Change, Clock, Instant, Offset, Reading }
 import ./crontab { Entry }
 import ./day_reasons
-import ./findings { ChangeEffects, Disturbed, Findings }
+import ./findings { ChangeEffects, Collision, Disturbed, Findings }
 import ./inquiry { Inquiry }
 import ./jobs { Job }
 import ./lengths
+import ./overlaps { Overlap }
 import ./readings
+import ./runs { Run }
 
 // Lines up the rows, and indents them. Text from a crontab can't send controls to the terminal.
 fn columns(rows: [List<Text>], indent: Int) -> Text {
@@ -69,10 +71,7 @@ fn reading_with_offset(reading: Reading, offset: Offset) -> Text {
   "{readings.format(reading)} {readings.format_offset(offset)}"
 }
 
-fn left_out(count: Int, indent: Int) -> Text {
-  if count == 0 { return "" }
-  "{" ".repeat(indent)}... and {count.with_commas()} more (--all lists them)\n"
-}
+fn left_out(count: Int) -> Text { "... and {count.with_commas()} more (--all lists them)" }
 
 fn disturbed_runs(inquiry: Inquiry, disturbed: Disturbed, limit: Size) -> Text {
   job = inquiry.jobs[disturbed.job]
@@ -90,7 +89,10 @@ fn disturbed_runs(inquiry: Inquiry, disturbed: Disturbed, limit: Size) -> Text {
     }
   }
 
-  job_lines([job], 4) + columns(rows, 6) + left_out(disturbed.readings.size - listed.size, 6)
+  var text = job_lines([job], 4) + columns(rows, 6)
+  hidden = disturbed.readings.size - listed.size
+  if hidden > 0 { text.add("      {left_out(hidden)}\n") }
+  text
 }
 
 fn change_part(inquiry: Inquiry, effects: ChangeEffects, limit: Size) -> Text {
@@ -103,6 +105,77 @@ fn change_part(inquiry: Inquiry, effects: ChangeEffects, limit: Size) -> Text {
 fn changes_section(inquiry: Inquiry, changes: [ChangeEffects], limit: Size) -> Text {
   parts = changes.map(effects => change_part(inquiry, effects, limit))
   "CLOCK CHANGES\n" + if parts.is_empty() { "  None in this range.\n" } else { parts.join("\n") }
+}
+
+fn instant_text(clock: Clock, instant: Instant) -> Text {
+  offset = clock.offset_at(instant)
+  reading_with_offset(instant + offset, offset)
+}
+
+// The end has its own offset only if the clock changed during the run.
+fn run_times(clock: Clock, run: Run) -> Text {
+  end_offset = clock.offset_at(run.end)
+  var end = readings.format_beside(run.end + end_offset, run.reading())
+  if end_offset != run.offset { end.add(" {readings.format_offset(end_offset)}") }
+  "{reading_with_offset(run.reading(), run.offset)} to {end}"
+}
+
+fn run_row(inquiry: Inquiry, run: Run) -> List<Text> {
+  job = inquiry.jobs[run.job]
+  var reason = day_reason(job, run.reading())
+  if inquiry.clock.find(run.reading()) is :twice(first, _) {
+    reason.add(if run.start == first { "; repeated, 1st run" } else { "; repeated, 2nd run" })
+  }
+
+  [job.entry.place, run_times(inquiry.clock, run), reason]
+}
+
+fn overlap_part(inquiry: Inquiry, overlap: Overlap) -> Text {
+  start = instant_text(inquiry.clock, overlap.later.start)
+  cause = if overlap.is_due_to_clock() { ", only because the clock changed" } else { "" }
+  rows = columns([run_row(inquiry, overlap.earlier), run_row(inquiry, overlap.later)], 6)
+  "    {start} for {lengths.format(overlap.length())}{cause}\n{rows}"
+}
+
+fn collision_heading(inquiry: Inquiry, collision: Collision) -> Text {
+  first = inquiry.jobs[collision.first_job]
+  second = inquiry.jobs[collision.second_job]
+  is_own = collision.first_job == collision.second_job
+  var summary = if is_own {
+    "{first.entry.place} runs into its own later start"
+  } else {
+    "{first.entry.place} and {second.entry.place} overlap"
+  }
+
+  longest = lengths.format(collision.longest)
+  if collision.count() == 1 {
+    summary.add(" once, for {longest}")
+  } else {
+    summary.add(" {collision.count().with_commas()} times, for up to {longest}")
+    if collision.due_to_clock_count > 0 {
+      summary.add(" ({collision.due_to_clock_count.with_commas()} only because the clock changed)")
+    }
+  }
+
+  columns([["{summary}."]], 2)
+    + if is_own { job_lines([first], 4) } else { job_lines([first, second], 4) }
+}
+
+fn collision_part(inquiry: Inquiry, collision: Collision) -> Text {
+  var text = collision_heading(inquiry, collision)
+  for overlap in collision.listed { text.add(overlap_part(inquiry, overlap)) }
+  hidden = collision.count() - collision.listed.size
+  if hidden > 0 {
+    last = instant_text(inquiry.clock, collision.last_start)
+    text.add("    {left_out(hidden)}. The last of all is at {last}.\n")
+  }
+
+  text
+}
+
+fn overlaps_section(inquiry: Inquiry, collisions: [Collision]) -> Text {
+  parts = collisions.map(collision => collision_part(inquiry, collision))
+  "OVERLAPS\n" + if parts.is_empty() { "  None in this range.\n" } else { parts.join("\n") }
 }
 
 const assumptions = """
@@ -126,6 +199,7 @@ pub fn write(inquiry: Inquiry, findings: Findings, limit: Size) -> Text {
   sections: List<Text> = [
     heading(inquiry),
     jobs_section(inquiry.jobs, findings.run_counts),
+    overlaps_section(inquiry, findings.collisions),
     changes_section(inquiry, findings.changes, limit),
     assumptions_section(inquiry.jobs),
   ]

@@ -3,7 +3,7 @@ import ./helpers { day_in_berlin }
 
 fn section(title: Str, date: Str, crontab_text: Str, limit: Size = 3) -> Text {
   asked = day_in_berlin(date, crontab_text)
-  text = write(asked, findings.gather(asked), limit)
+  text = write(asked, findings.gather(asked, limit), limit)
   from_title = text[text.find_bytes(title) else panic("no such section")..]
 
   // The next title is the first line that isn't indented.
@@ -44,4 +44,50 @@ test "a change on another date is left out" {
 test "a line whose day fields must both match is pointed out" {
   expect section("ASSUMPTIONS", "2026-03-01", "0 0 */2 * 1 odd\n0 0 1 * 1 either")
     .ends_with("so both must match in:\n    tab:1  0 0 */2 * 1  odd")
+}
+
+test "a run from the day before can overlap one in the range" {
+  text = "# duration: 2h\n0 23 * * 6 backup\n30 0,23 * * * billing"
+  expect section("OVERLAPS", "2026-01-04", text) == """
+    OVERLAPS
+      tab:2 and tab:3 overlap once, for 1m.
+        tab:2  0 23 * * 6     backup
+        tab:3  30 0,23 * * *  billing
+        Sun 2026-01-04 00:30 +01:00 for 1m
+          tab:2  Sat 2026-01-03 23:00 +01:00 to Sun 2026-01-04 01:00  weekday (Sat) matched
+          tab:3  Sun 2026-01-04 00:30 +01:00 to 00:31                 any day matches
+    """
+}
+
+test "a repeated run can meet itself" {
+  expect section("OVERLAPS", "2026-10-25", "# duration: 70m\n30 2 * * * backup") == """
+    OVERLAPS
+      tab:2 runs into its own later start once, for 10m.
+        tab:2  30 2 * * *  backup
+        Sun 2026-10-25 02:30 +01:00 for 10m, only because the clock changed
+          tab:2  Sun 2026-10-25 02:30 +02:00 to 02:40 +01:00  any day matches; repeated, 1st run
+          tab:2  Sun 2026-10-25 02:30 +01:00 to 03:40         any day matches; repeated, 2nd run
+    """
+}
+
+test "runs that only seem to overlap on the clock aren't reported" {
+  expect section("OVERLAPS", "2026-10-25", "# duration: 2h\n30 1 * * * a\n0 3 * * * b")
+    == "OVERLAPS\n  None in this range."
+  expect section("OVERLAPS", "2026-03-29", "# duration: 2h\n30 2 * * * skipped\n0 4 * * * b")
+    == "OVERLAPS\n  None in this range."
+}
+
+test "a recurring collision is summarized, and doesn't hide one that the clock caused" {
+  expect section("OVERLAPS", "2026-03-29", "# duration: 65m\n0 * * * * sync", 1) == """
+    OVERLAPS
+      tab:2 runs into its own later start 23 times, for up to 5m (1 only because the clock changed).
+        tab:2  0 * * * *  sync
+        Sun 2026-03-29 00:00 +01:00 for 5m
+          tab:2  Sat 2026-03-28 23:00 +01:00 to Sun 2026-03-29 00:05  any day matches
+          tab:2  Sun 2026-03-29 00:00 +01:00 to 01:05                 any day matches
+        Sun 2026-03-29 03:00 +02:00 for 5m, only because the clock changed
+          tab:2  Sun 2026-03-29 01:00 +01:00 to 03:05 +02:00  any day matches
+          tab:2  Sun 2026-03-29 03:00 +02:00 to 04:05         any day matches
+        ... and 21 more (--all lists them). The last of all is at Sun 2026-03-29 23:00 +02:00.
+    """
 }
