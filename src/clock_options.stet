@@ -1,5 +1,6 @@
 // Builds the clock that the command line describes.
-import ./clock { Clock, Offset, Reading }
+import tzdata
+import ./clock { Clock, Offset, Reading, Span }
 import ./readings
 import ./refusal { Refusal }
 
@@ -40,4 +41,33 @@ pub fn from_changes(offset_text: Str, change_texts: [Text]) -> Clock {
   }
 
   built
+}
+
+// The clock of a zone such as Europe/Berlin. It has only the changes in `needed`.
+fn from_zone(name: Str, needed: Span) -> Clock {
+  rules = tzdata.load(name)
+    else fail Refusal("--zone {name}: no such time zone: expected a name such as Europe/Berlin")
+
+  var now = Moment.from_seconds(needed.start)
+  var built = Clock(rules.offset_at(now).seconds)
+  while rules.next_change(now) is some(at) and at.seconds() <= needed.end {
+    now = at
+    offset = rules.offset_at(at).seconds
+    if offset == built.last_offset() { continue }  // Only its abbreviation changed.
+    if not built.add_change(at.seconds(), offset) {
+      fail Refusal("--zone {name}: its change at {at} is too close to the one before")
+    }
+  }
+
+  built
+}
+
+// There's no default, since a report for the wrong clock would look just like a right one.
+pub fn choose(zone: Text?, offset: Text?, changes: [Text], needed: Span) -> Clock {
+  match (zone, offset) {
+    (some(name), none) if changes.is_empty() => from_zone(name, needed)
+    (some(_), _) => fail Refusal("--zone can't be combined with --offset or --change")
+    (none, some(text)) => from_changes(text, changes)
+    (none, none) => fail Refusal("the clock is needed: give --zone, or --offset and any --change")
+  }
 }

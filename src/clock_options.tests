@@ -20,3 +20,21 @@ test "a clock that makes no sense is refused" {
   expect problem("+01:00", ["2026-03-29T02:00=+02:00", "2026-03-29T02:30=+03:00"])
     == "--change 2026-03-29T02:30=+03:00: it touches time that another change skips or repeats"
 }
+
+test "a zone gives the same clock as its changes written out" {
+  year_2026 = Span { start: 1_767_225_600, end: 1_798_761_600 }
+  written = from_changes("+01:00", ["2026-03-29T02:00=+02:00", "2026-10-25T03:00=+01:00"])
+  named = from_zone("Europe/Berlin", year_2026)
+  expect named.first_offset == written.first_offset and named.changes == written.changes
+}
+
+test "every zone makes a clock from 1800 to 2050, which agrees with it" {
+  needed = Span { start: -5_364_662_400, end: 2_524_608_000 }
+  for name in tzdata.names() {
+    built = from_zone(name, needed)
+    rules = tzdata.load(name) else panic("the name was listed")
+    for instant in needed.start..needed.end by 1000 * 86_400 {
+      expect built.offset_at(instant) == rules.offset_at(Moment.from_seconds(instant)).seconds
+    }
+  }
+}

@@ -22,12 +22,13 @@ pub fn Inquiry.changes(self) -> List<Change> {
   )
 }
 
-pub fn Inquiry.longest_duration(self) -> Int { @jobs.map(job => job.duration).max() else 0 }
-
-// Whether every run that touches the range starts and ends in the years that a Date can hold.
-pub fn Inquiry.fits_calendar(self) -> Bool {
-  // Offsets can move a reading by less than two days.
-  reach = @longest_duration() + 2 * day_seconds
-  @first_reading() - reach >= readings.midnight(Date { year: 0, month: 1, day: 1 })
-    and @end_reading() + reach <= readings.midnight(Date { year: 9999, month: 12, day: 31 })
+// The real time that a run can touch if it's going on those dates, whatever the clock. It's none if
+// that goes past the years that a Date can hold.
+pub fn reach(timed: [Job], first_date: Date, last_date: Date) -> Span? {
+  margin = jobs.longest_duration(timed) + day_seconds  // An offset is less than a day.
+  start = readings.midnight(first_date) - margin
+  end = readings.midnight(last_date) + day_seconds + margin
+  fits = readings.midnight(Date { year: 0, month: 1, day: 2 }) <= start
+    and end <= readings.midnight(Date { year: 9999, month: 12, day: 31 })
+  if fits { Span { start, end } } else { none }
 }

@@ -16,7 +16,8 @@ data Options {
   files: Files,  // crontab files, or - for standard input
   from: Date,  // the first local date, as in 2026-03-29
   to: Date?,  // the last local date, which is included (by default, the same as --from)
-  offset: Text,  // the clock's offset from UTC before any --change, as in +01:00
+  zone: Text?,  // the clock's time zone, as in Europe/Berlin. Or give --offset and --change
+  offset: Text?,  // the clock's offset from UTC before any --change, as in +01:00
   changes: List<Text>,  // on reaching WHEN, the clock moves to OFFSET: 2026-03-29T02:00=+02:00
   durations: List<Text>,  // how long a job takes. JOB is FILE:LINE or part of a command: backup=45m
   default_duration: Text?,  // how long a job takes if no --duration or "# duration:" comment says
@@ -30,6 +31,7 @@ Options is cli.Cli {
   files as "FILE",
   from as "--from DATE",
   to as "--to DATE",
+  zone as "--zone NAME",
   offset as "--offset OFFSET",
   changes as "--change WHEN=OFFSET",
   durations as "--duration JOB=LENGTH",
@@ -71,15 +73,13 @@ fn read_crontabs(files: [cli.FileOrDash]) -> List<Entry> {
 fn read_inquiry(options: Options) -> Inquiry {
   last_date = options.to else options.from
   if last_date.is_before(options.from) { fail Refusal("--to is before --from") }
-  clock = clock_options.from_changes(options.offset, options.changes)
   entries = read_crontabs(options.files)
   timed = jobs.with_durations(entries, options.durations, options.default_duration)
-  asked = Inquiry { jobs: timed, clock, first_date: options.from, last_date }
-  if not asked.fits_calendar() {
-    fail Refusal("the dates, with the longest duration, reach the ends of the years 0 to 9999")
-  }
+  reach = inquiry.reach(timed, options.from, last_date)
+    else fail Refusal("the dates, with the longest duration, reach the ends of the years 0 to 9999")
 
-  asked
+  clock = clock_options.choose(options.zone, options.offset, options.changes, reach)
+  Inquiry { jobs: timed, clock, first_date: options.from, last_date }
 }
 
 fn explain(options: Options) -> Text {

@@ -44,9 +44,10 @@ test "why the backup and the billing job ran together, from a file and standard 
       Each run starts on time, even if the last is still going, and takes its duration in real time.
 
     """
+  clock_arguments = each(berlin, "--zone Europe/Berlin")
   with_crontabs(() => {
     expect run_command(
-      "ops - --from 2026-03-28 --to 2026-03-29 {berlin} --default-duration 20m",
+      "ops - --from 2026-03-28 --to 2026-03-29 {clock_arguments} --default-duration 20m",
       input: billing,
     ) == CommandResult { stdout: expected }
   })
@@ -77,7 +78,12 @@ test "a crontab can't send controls to the terminal" with scenarios {
 test "the dates have to be in order, and the clock has to be given" with scenarios {
   with_crontabs(() => {
     expect run_command("ops {plain_day} --to 2026-02-28") == refused(["--to is before --from"])
-    expect run_command("ops --from 2026-03-01").exit_code == 2
+    expect run_command("ops --from 2026-03-01")
+      == refused(["the clock is needed: give --zone, or --offset and any --change"])
+    expect run_command("ops {plain_day} --zone UTC")
+      == refused(["--zone can't be combined with --offset or --change"])
+    expect run_command("ops --from 2026-03-01 --zone Berlin")
+      == refused(["--zone Berlin: no such time zone: expected a name such as Europe/Berlin"])
   })
 }
 
@@ -96,5 +102,15 @@ test "--limit and --all choose how many overlaps are listed" with scenarios {
     ran = run_command("- {plain_day} --duration sync=61m {option}", input: "0 * * * * sync")
     expect ran.stdout.contains("its own later start 24 times, for up to 1m.")
     expect ran.stdout.count("+00:00 for 1m\n") == expected
+  })
+}
+
+test "a date that the clock jumped over has only skipped runs" with scenarios {
+  with_crontabs(() => {
+    ran = run_command("ops --from 2011-12-30 --zone Pacific/Apia --duration backup=50h")
+    expect ran.stdout.contains("ops:2  0     50h")
+    expect ran.stdout.contains("OVERLAPS\n  None in this range.")
+    expect ran.stdout.contains("jumps forward to Sat 2011-12-31 00:00 (-10:00 to +14:00)")
+    expect ran.stdout.contains("skipped  Fri 2011-12-30 01:30")
   })
 }

@@ -1,6 +1,7 @@
 // Expands schedules into runs in real time.
 import ./clock { Instant, Offset, Reading, Span, day_seconds }
 import ./inquiry { Inquiry }
+import ./jobs
 import ./readings
 import ./schedule { Schedule }
 
@@ -51,7 +52,7 @@ pub fn each_run(inquiry: Inquiry, visit: fn(Run)) {
   span = inquiry.span()
   if span.end <= span.start { return }  // The clock jumped over the whole range.
 
-  var now = span.start - inquiry.longest_duration()
+  var now = span.start - jobs.longest_duration(inquiry.jobs)
   while now < span.end {
     offset = inquiry.clock.offset_at(now)
     next_midnight = now + day_seconds - (now + offset).floor_mod(day_seconds)
