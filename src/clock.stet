@@ -77,6 +77,38 @@ pub fn Clock.next_change(self, instant: Instant) -> Change? { @changes.get(@chan
 // When the clock shows a reading. One that's skipped holds the instant of the jump.
 pub type Showing = once(Instant) | twice(Instant, Instant) | skipped(Instant)
 
+fn Showing.reached(self) -> Instant {
+  match self {
+    :once(instant) | :twice(instant, _) | :skipped(instant) => instant
+  }
+}
+
+fn Showing.passed(self) -> Instant {
+  match self {
+    :once(instant) | :twice(_, instant) => instant + 1
+    :skipped(jump) => jump
+  }
+}
+
+// An instant has the offset that follows `count` changes, unless it's before the last of those or
+// after the next, and then its reading is bounded by that change's.
+spec fn is_placed(clock: Clock, count: Int, instant: Instant) -> Bool {
+  offset = clock.offset_at(instant)
+  if clock.changes.get(count - 1) is some(last) and instant < last.at {
+    instant + offset < last.at + max(last.before, last.after)
+  } else if clock.changes.get(count) is some(next) and instant >= next.at {
+    instant + offset >= next.at + min(next.before, next.after)
+  } else {
+    offset
+      == if clock.changes.get(count - 1) is some(last) { last.after } else { clock.first_offset }
+  }
+}
+
+proof fn placed(clock: Clock, count: Int, instant: Instant) {
+  require 0 <= count <= clock.changes.size
+  claim is_placed(clock, count, instant)
+}
+
 pub fn Clock.find(self, reading: Reading) -> Showing {
   // These are all of the instants at which the clock shows the reading, and no others.
   claim every instant: Instant {
@@ -89,13 +121,32 @@ pub fn Clock.find(self, reading: Reading) -> Showing {
 
   claim if result is :twice(first, second) { first < second }
 
-  passed = @changes.partition_point(change => change.high() <= reading)
-  if @changes.get(passed) is some(change) and change.low() <= reading {
+  // The clock shows no later reading before it reaches this one, and no earlier one after it has
+  // passed this one for good.
+  claim every instant: Instant {
+    (instant + @offset_at(instant) < reading or instant >= result.reached())
+      and (instant + @offset_at(instant) > reading or instant < result.passed())
+  }
+
+  count = @changes.partition_point(change => change.high() <= reading)
+  prove if @changes.get(count - 1) is some(last) {
+    last.at + max(last.before, last.after) <= reading
+  }
+
+  prove every instant: Instant { is_placed(self, count, instant) } by {
+    placed(self, count, instant)
+  }
+
+  if @changes.get(count) is some(change) and change.low() <= reading {
+    prove every instant: Instant { is_placed(self, count + 1, instant) } by {
+      placed(self, count + 1, instant)
+    }
+
     if change.after > change.before { return :skipped(change.at) }
     return :twice(reading - change.before, reading - change.after)
   }
 
-  :once(reading - @offset_after(passed))
+  :once(reading - @offset_after(count))
 }
 
 // Real time from `start` up to, but not including, `end`.
@@ -103,14 +154,9 @@ pub data Span { start: Instant, end: Instant }
 
 // The shortest span that has every showing of the readings from `first` up to `until`.
 pub fn Clock.span_of(self, first: Reading, until: Reading) -> Span {
-  start = match @find(first) {
-    :once(instant) | :twice(instant, _) | :skipped(instant) => instant
+  claim every instant: Instant {
+    if first <= instant + @offset_at(instant) < until { result.start <= instant < result.end }
   }
 
-  end = match @find(until - 1) {
-    :once(instant) | :twice(_, instant) => instant + 1
-    :skipped(jump) => jump
-  }
-
-  Span { start, end }
+  Span { start: @find(first).reached(), end: @find(until - 1).passed() }
 }

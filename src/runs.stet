@@ -1,4 +1,5 @@
 // Expands schedules into runs in real time.
+import time { Date, DayNumber }
 import ./clock { Instant, Offset, Reading, Span, day_seconds }
 import ./inquiry { Inquiry }
 import ./jobs
@@ -12,17 +13,73 @@ pub data Run { job: Size, start: Instant, end: Instant, offset: Offset } where s
 // The time that the crontab asked for.
 pub fn Run.reading(self) -> Reading { @start + @offset }
 
+// The times of day that the schedule names, in seconds from midnight and in order.
+fn times_of_day(schedule: Schedule) -> List<Int> {
+  claim every second: Int { result.has(second) == names_time(schedule, second) }
+
+  var times = List<Int>()
+  for hour_index, hour in schedule.hours.values {
+    invariant every second: Int {
+      times.has(second)
+        == (names_time(schedule, second) and schedule.hours.values[..hour_index].has(second / 3600))
+    }
+
+    spec before = times
+    for minute_index, minute in schedule.minutes.values {
+      invariant every second: Int {
+        times.has(second)
+          == (before.has(second)
+            or (names_time(schedule, second)
+              and second / 3600 == hour
+              and schedule.minutes.values[..minute_index].has(second / 60 % 60)))
+      }
+
+      times.push(hour * 3600 + minute * 60)
+    }
+  }
+
+  times
+}
+
+spec fn names_time(schedule: Schedule, second: Int) -> Bool {
+  second >= 0
+    and second % 60 == 0
+    and schedule.hours.values.has(second / 3600)
+    and schedule.minutes.values.has(second / 60 % 60)
+}
+
+spec fn names_reading(schedule: Schedule, reading: Reading) -> Bool {
+  day = reading.floor_div(day_seconds)
+  names_time(schedule, reading - day * day_seconds)
+    and DayNumber.of(day) is some(number)
+    and schedule.match_day(Date.from_day_number(number)) is not none
+}
+
 // The readings from `first` up to `until` that the schedule names, in order.
 pub fn due_readings(schedule: Schedule, first: Reading, until: Reading) -> List<Reading> {
+  claim every reading: Reading {
+    result.has(reading) == (first <= reading < until and names_reading(schedule, reading))
+  }
+
   var due = List<Reading>()
   for day in first.floor_div(day_seconds)..until.ceil_div(day_seconds) {
+    invariant every reading: Reading {
+      due.has(reading)
+        == (first <= reading < min(until, day * day_seconds) and names_reading(schedule, reading))
+    }
+
+    if schedule.match_day(Date.from_day_number(day)) is none { continue }
     midnight = day * day_seconds
-    if schedule.match_day(readings.date_of(midnight)) is none { continue }
-    for hour in schedule.hours.values {
-      for minute in schedule.minutes.values {
-        reading = midnight + hour * 3600 + minute * 60
-        if first <= reading < until { due.push(reading) }
+    times = times_of_day(schedule)
+    spec before = due
+    for index, second in times {
+      invariant every reading: Reading {
+        due.has(reading)
+          == (before.has(reading)
+            or (first <= reading < until and times[..index].has(reading - midnight)))
       }
+
+      if first <= midnight + second < until { due.push(midnight + second) }
     }
   }
 

@@ -26,6 +26,10 @@ pub fn BadField.message(self) -> Text {
 // One item of a field's list. A single number is a range that ends where it starts.
 data Term { first: Int, last: Int, step: Int } where step > 0
 
+spec fn names(term: Term, value: Int) -> Bool {
+  term.first <= value <= term.last and value.floor_mod(term.step) == term.first.floor_mod(term.step)
+}
+
 fn parse_value(kind: FieldKind, text: Str) -> Int {
   if text.is_empty() or not text.bytes.all(byte => byte.is_digit()) { fail Mistake.not_a_number }
   value = text.to_int() else fail Mistake.out_of_range
@@ -55,13 +59,21 @@ fn parse_term(kind: FieldKind, text: Str) -> Term {
 // The values that a field names, in rising order and without repeats.
 pub data Field { values: List<Int>, starts_with_star: Bool }
 
-fn parse_field(kind: FieldKind, text: Str) -> Field {
-  terms = text.split(',').map(item => parse_term(kind, item)) catch mistake {
-    fail BadField { kind, written: text, mistake }
+fn expand(kind: FieldKind, terms: [Term]) -> List<Int> {
+  claim every value: Int {
+    result.has(value) == (kind.low <= value <= kind.high and terms.any(term => names(term, value)))
   }
+
+  claim every i in 1..result.size { result[i - 1] < result[i] }
 
   var values = List<Int>()
   for value in kind.low..kind.high + 1 {
+    invariant every other: Int {
+      values.has(other) == (kind.low <= other < value and terms.any(term => names(term, other)))
+    }
+
+    invariant every i in 1..values.size { values[i - 1] < values[i] }
+
     if terms.any(
       term => term.first <= value <= term.last and (value - term.first) % term.step == 0
     ) {
@@ -69,10 +81,20 @@ fn parse_field(kind: FieldKind, text: Str) -> Field {
     }
   }
 
-  Field { values, starts_with_star: text.starts_with("*") }
+  values
+}
+
+fn parse_field(kind: FieldKind, text: Str) -> Field {
+  terms = text.split(',').map(item => parse_term(kind, item)) catch mistake {
+    fail BadField { kind, written: text, mistake }
+  }
+
+  Field { values: expand(kind, terms), starts_with_star: text.starts_with("*") }
 }
 
 pub data Schedule { minutes: Field, hours: Field, days: Field, months: Field, weekdays: Field }
+  where every minute in minutes.values { 0 <= minute < 60 },
+    every hour in hours.values { 0 <= hour < 24 }
 
 pub fn parse(fields: [Str]) -> Schedule {
   require fields.size == 5
