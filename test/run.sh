@@ -1,0 +1,28 @@
+#!/bin/sh
+# Runs the built program, $PROGRAM: its exit codes, a pipe, and a year of a busy server.
+set -eu
+
+expect_text() {
+  grep -qF -- "$2" "$1" || { echo "expected '$2' in $1, but got: $(head -40 "$1")"; exit 1; }
+}
+
+printf '# duration: 1h\n30 1 * * * backup\n' > ops
+echo '0 3 1 * 0 billing' |
+  "$PROGRAM" ops - --from 2026-03-08 --offset -05:00 --change 2026-03-08T02:00=-04:00 \
+    --duration billing=20m > out
+expect_text out 'Sun 2026-03-08 03:00 -04:00 for 20m, only because the clock changed'
+
+code=0
+echo '@daily backup' | "$PROGRAM" - --from 2026-03-08 --zone UTC > out 2> err || code=$?
+[ "$code" = 2 ]
+[ ! -s out ]
+expect_text err 'stdin:1: nicknames'
+
+# Five jobs that run every minute, and 240 that run daily: 2.7 million runs.
+for n in $(seq 5); do echo "* * * * * poll$n"; done > busy
+for n in $(seq 0 239); do echo "$((n % 10 * 6)) $((n / 10)) * * * daily$n"; done >> busy
+"$PROGRAM" busy --from 2026-01-01 --to 2026-12-31 --zone Europe/Berlin \
+  --duration poll=30s --duration daily=10m > out
+expect_text out 'busy:1 and busy:2 overlap 525,600 times, for up to 30s'
+expect_text out 'busy:1 and busy:6 overlap 3,650 times, for up to 30s.'
+expect_text out 'busy:6 and busy:7 overlap 365 times, for up to 4m.'
