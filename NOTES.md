@@ -20,3 +20,21 @@
 5. I never get an all-clear because something was left out or guessed. A line that can't be read, a
    job with no duration or an unknown clock stops the report.
 6. The report states what it assumes about clock changes, and how many entries a summary leaves out.
+
+## Other rules
+- Variables such as `MAILTO=` are passed over. `CRON_TZ` and `RANDOM_DELAY` are refused, since they
+  move a job's start.
+- A step has to follow `*` or a range, so `5/15` is refused, and so is a range that wraps, as `22-2`.
+- A file that's given twice is refused.
+- A `--duration` that ends up setting no job's duration is refused. Its FILE:LINE may leave out the
+  file's folders.
+- A duration is a whole number of seconds above 0, and `1d` is 24 real hours.
+- A `--change` is refused if it leaves the offset as it was, or touches local time that another
+  change skips or repeats.
+- The dates, widened by the longest duration and a few days, have to be in the years 0 to 9999.
+- In real time, the range goes from when the clock first shows its first date until it last shows
+  its last date. An overlap counts if any of it is in the range, and its whole length is shown.
+- A job's count of runs is those that start in the range. A skipped run isn't counted, and a
+  repeated one counts twice.
+- An overlap is "only because the clock changed" if the same two crontab times wouldn't have
+  overlapped on a steady clock, or if a repeated run meets itself.

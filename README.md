@@ -1,4 +1,84 @@
 # cronclash
 
 Expands crontab files over a date range, and explains which runs overlap, and which are skipped or
-repeated when the clocks change.
+repeated when the clocks change. It only reads the files that you name, and runs nothing.
+
+Build it with `stet build`, and put tmp/main on your PATH as `cronclash`. Then, to see why the
+backup and the billing job ran together on a Sunday in March:
+
+    cd examples
+    cronclash ops billing --from 2026-03-29 --zone Europe/Berlin --duration invoices=20m
+
+```text
+Cron runs on Sun 2026-03-29, local time (starting at UTC+01:00)
+
+JOBS
+  line       runs  takes  schedule    command
+  ops:4      1     1h     30 1 * * *  /usr/local/bin/backup --full
+  ops:7      0     10m    30 2 * * *  /usr/sbin/logrotate /etc/logrotate.conf
+  billing:2  1     20m    0 3 1 * 0   /opt/billing/send-invoices
+
+OVERLAPS
+  ops:4 and billing:2 overlap once, for 20m.
+    ops:4      30 1 * * *  /usr/local/bin/backup --full
+    billing:2  0 3 1 * 0   /opt/billing/send-invoices
+    Sun 2026-03-29 03:00 +02:00 for 20m, only because the clock changed
+      ops:4      Sun 2026-03-29 01:30 +01:00 to 03:30 +02:00  any day matches
+      billing:2  Sun 2026-03-29 03:00 +02:00 to 03:20         weekday (Sun) matched, not day of month
+
+CLOCK CHANGES
+  At Sun 2026-03-29 02:00 the clock jumps forward to 03:00 (+01:00 to +02:00).
+    ops:7  30 2 * * *  /usr/sbin/logrotate /etc/logrotate.conf
+      skipped  Sun 2026-03-29 02:30  any day matches
+
+ASSUMPTIONS
+  Real schedulers vary around clock changes. This report assumes one that follows the clock:
+  a run in time that's jumped over is skipped, and a run in time that occurs twice runs twice.
+  Yours may instead run a skipped job just after the jump, or run a repeated job only once.
+  Each run starts on time, even if the last is still going, and takes its duration in real time.
+```
+
+## What to give it
+**Crontabs.** Name any number of files, or `-` for standard input, as after `crontab -l |`. The five
+fields take numbers, `*`, lists, ranges and steps. Names (`mon`), nicknames (`@daily`) and other
+extensions are refused, with their line numbers. In /etc/crontab, the user's name is just shown as
+the start of the command.
+
+**Dates.** `--from` and `--to` are local dates, and both are included. Leave out `--to` for one day.
+A run that began earlier counts if it's still going.
+
+**Durations,** such as `90s`, `45m` or `1h30m`. Each job takes the first of these that it has:
+1. `--duration JOB=LENGTH`, where JOB is FILE:LINE or any part of the command. If several match, the
+   last one wins.
+2. A comment such as `# duration: 45m` on the line just above it.
+3. `--default-duration LENGTH`.
+
+**The clock.** Give `--zone`, which uses a built-in copy of the tz database, or describe the clock
+yourself. `--offset` is its offset before the earliest change, and each `--change` says what the
+clock reads just as it's changed, and its new offset:
+
+    cronclash ops billing --from 2026-01-01 --to 2026-12-31 --default-duration 20m \
+      --offset +01:00 --change 2026-03-29T02:00=+02:00 --change 2026-10-25T03:00=+01:00
+
+## Reading the report
+Overlaps are grouped by pair of jobs, with the longest first. Each group has its count and its first
+three overlaps, and also the first three that happened only because the clock changed. Skipped and
+repeated runs are listed three to a job for each change. `--limit N` changes the three, and `--all`
+lists everything, which is held in memory until it's printed. To look at one day, narrow the dates.
+
+It exits with 0 after any report, with 2 if it refuses its input, and with 3 if output was lost.
+
+## How it's checked
+These parts are proved, for every input on which they return:
+- Once a field's text is parsed, it holds exactly the values that its lists, ranges and steps name.
+- A job is due on exactly the days that the day rule gives, and the record of which day fields
+  matched is right. On those days it's due at exactly its hours and minutes.
+- A local time is found at all the real instants when the clock shows it, and no others. So it's
+  called skipped or repeated only if it is. The range in real time misses no instant of its dates.
+- Given runs in order of their starts, each pair that shares real time is found once, no other pair
+  is, and the length of their overlap is right. The order is checked on every call.
+
+The rest is only tested: reading crontabs and options, choosing durations, turning due times into
+runs (each just once, including those from before the range), gathering the skipped and repeated
+runs, blaming the clock, the summaries and the wording. The overlaps, run counts, skips and repeats
+are compared on generated crontabs with a model that watches the clock tick minute by minute.

@@ -1,0 +1,2 @@
+# On the 1st of the month, and on every Sunday as well.
+0 3 1 * 0 /opt/billing/send-invoices
