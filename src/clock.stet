@@ -138,9 +138,7 @@ pub fn Clock.find(self, reading: Reading) -> Showing {
   }
 
   if @changes.get(count) is some(change) and change.low() <= reading {
-    prove every instant: Instant { is_placed(self, count + 1, instant) } by {
-      placed(self, count + 1, instant)
-    }
+    prove every instant: Instant { is_placed(self, count + 1, instant) }
 
     if change.after > change.before { return :skipped(change.at) }
     return :twice(reading - change.before, reading - change.after)

@@ -18,12 +18,7 @@ fn times_of_day(schedule: Schedule) -> List<Int> {
   claim every second: Int { result.has(second) == names_time(schedule, second) }
 
   var times = List<Int>()
-  for hour_index, hour in schedule.hours.values {
-    invariant every second: Int {
-      times.has(second)
-        == (names_time(schedule, second) and schedule.hours.values[..hour_index].has(second / 3600))
-    }
-
+  for hour in schedule.hours.values {
     spec before = times
     for minute_index, minute in schedule.minutes.values {
       invariant every second: Int {

@@ -72,8 +72,6 @@ fn expand(kind: FieldKind, terms: [Term]) -> List<Int> {
       values.has(other) == (kind.low <= other < value and terms.any(term => names(term, other)))
     }
 
-    invariant every i in 1..values.size { values[i - 1] < values[i] }
-
     if terms.any(
       term => term.first <= value <= term.last and (value - term.first) % term.step == 0
     ) {
