@@ -104,11 +104,6 @@ spec fn is_placed(clock: Clock, count: Int, instant: Instant) -> Bool {
   }
 }
 
-proof fn placed(clock: Clock, count: Int, instant: Instant) {
-  require 0 <= count <= clock.changes.size
-  claim is_placed(clock, count, instant)
-}
-
 pub fn Clock.find(self, reading: Reading) -> Showing {
   // These are all of the instants at which the clock shows the reading, and no others.
   claim every instant: Instant {
@@ -133,9 +128,7 @@ pub fn Clock.find(self, reading: Reading) -> Showing {
     last.at + max(last.before, last.after) <= reading
   }
 
-  prove every instant: Instant { is_placed(self, count, instant) } by {
-    placed(self, count, instant)
-  }
+  prove every instant: Instant { is_placed(self, count, instant) }
 
   if @changes.get(count) is some(change) and change.low() <= reading {
     prove every instant: Instant { is_placed(self, count + 1, instant) }
