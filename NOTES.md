@@ -7,6 +7,8 @@
   dates and on Mondays. The report says so wherever it matters.
 - **Are `mon` and `jan` among the extensions to leave out?** We take them to be, and refuse them
   with a message that asks for numbers. We do accept 7 for Sunday.
+- **Should a `# duration:` comment above a job that's commented out be allowed?** We refuse it, like
+  any other that sets nothing, because the live line below is often the same job at a new time.
 
 ## Rules that must always hold
 1. A job runs at the times that its line names, and at no others. If both day fields are
@@ -18,7 +20,7 @@
 4. Two runs are only said to overlap if they're both going at the same real instant. One that ends
    just as the other starts doesn't count.
 5. I never get an all-clear because something was left out or guessed. A line that can't be read, a
-   job with no duration or an unknown clock stops the report.
+   job with no duration, a duration that sets nothing or an unknown clock stops the report.
 6. The report states what it assumes about clock changes, and how many entries a summary leaves out.
 
 ## Other rules

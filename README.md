@@ -50,7 +50,7 @@ A run that began earlier counts if it's still going.
 **Durations,** such as `90s`, `45m` or `1h30m`. Each job takes the first of these that it has:
 1. `--duration JOB=LENGTH`, where JOB is FILE:LINE or any part of the command. If several match, the
    last one wins.
-2. A comment such as `# duration: 45m` on the line just above it.
+2. A comment such as `# duration: 45m` on the line just above it. One anywhere else is refused.
 3. `--default-duration LENGTH`.
 
 **The clock.** Give `--zone`, which uses a built-in copy of the tz database, or describe the clock

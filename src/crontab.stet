@@ -28,12 +28,21 @@ fn variable_name(line: Str) -> Str? {
   if value is not none and is_name { name } else { none }
 }
 
-// Reads a comment such as `# duration: 45m`, and returns none for any other line.
-fn parse_duration_comment(line: Str) -> Length? {
+// Whether a line has to be read as a job, since it can't be anything else.
+fn is_job_line(untrimmed: Str) -> Bool {
+  line = untrimmed.trim()
+  not line.is_empty() and not line.starts_with("#") and variable_name(line) is none
+}
+
+// Returns LENGTH for a comment such as `# duration: LENGTH`.
+fn noted_length(line: Str) -> Str? {
   comment = try line.trim().strip_prefix("#")
   (label, value) = comment.cut(':')
-  if not label.trim().equals_no_case_ascii("duration") { return none }
-  lengths.parse((try value).trim())
+  if label.trim().equals_no_case_ascii("duration") { (try value).trim() } else { none }
+}
+
+fn parse_duration_comment(line: Str) -> Length? {
+  lengths.parse(try noted_length(line))
     else fail BadLine { message: "bad duration on the line above: {lengths.advice}" }
 }
 
@@ -63,19 +72,16 @@ pub fn parse(file_name: Str, text: Str) -> List<Entry> {
   for index, untrimmed in lines {
     line = untrimmed.trim()
     place = "{file_name}:{index + 1}"
-    if line.is_empty() or line.starts_with("#") { continue }
-
-    if variable_name(line) is some(name) {
-      if timing_variables.has(name) {
-        messages.push("{place}: {name} changes when jobs start, and isn't supported")
+    if is_job_line(line) {
+      line_above = if index > 0 { lines[index - 1] } else { "" }
+      entries.push(parse_entry(place, line, line_above)) catch bad {
+        messages.push("{place}: {bad.message}")
       }
-
-      continue
-    }
-
-    line_above = if index > 0 { lines[index - 1] } else { "" }
-    entries.push(parse_entry(place, line, line_above)) catch bad {
-      messages.push("{place}: {bad.message}")
+    } else if variable_name(line) is some(name) and timing_variables.has(name) {
+      messages.push("{place}: {name} changes when jobs start, and isn't supported")
+    } else if noted_length(line) is not none and not is_job_line(lines.get(index + 1) else "") {
+      // The job that it was meant for would get the default, which could hide its overlaps.
+      messages.push("{place}: this duration sets nothing: put it just above its job, or remove it")
     }
   }
 

@@ -30,8 +30,56 @@ test "every line that can't be read is reported" {
 }
 
 test "a duration comment applies only to the line just below it" {
-  text = "#Duration: 45m\n0 1 * * * a\n0 2 * * * b\n# duration: 1h\n# 0 3 * * * off\n0 4 * * * c"
+  text = "#Duration: 45m\n0 1 * * * a\n0 2 * * * b\n# 0 3 * * * off\n0 4 * * * c"
   expect parse("tab", text).map(entry => entry.noted_duration) == [some(2700), none, none]
   expect problems("# duration: long\n0 1 * * * a")
     == ["tab:2: bad duration on the line above: {lengths.advice}"]
+}
+
+const sets_nothing = "this duration sets nothing: put it just above its job, or remove it"
+
+test "a duration comment that isn't just above a job is refused" {
+  between = each("", " \t", "# nightly", "# 0 3 * * * off", "MAILTO=ops", "# duration: 1h")
+  expect problems("# duration: {each("2h", "long")}\n{between}\n0 4 * * * a")
+    == ["tab:1: {sets_nothing}"]
+  expect problems("0 4 * * * a\n# duration: 2h{each("", "\n")}") == ["tab:2: {sets_nothing}"]
+}
+
+test "a variable that moves a job's start is refused, wherever and however it's set" {
+  name = each("CRON_TZ", "RANDOM_DELAY")
+  line = each("{name}=30", "\t{name} = \"30\"", "{name}=")
+  problem = "{name} changes when jobs start, and isn't supported"
+  expect problems("{line}\n0 2 * * * a") == ["tab:1: {problem}"]
+  expect problems("0 2 * * * a\n{line}") == ["tab:2: {problem}"]
+  expect summary("# {line}\nMY_{name}=30\n0 2 * * * {name}=30 a") == ["tab:3|0 2 * * *|{name}=30 a"]
+}
+
+table Line | text: Str {
+  job      | "0 2 * * * A=1 run"
+  bad_job  | "0 2 * * mon run"
+  duration | " # duration: 2h"
+  comment  | "# 0 3 * * * off"
+  blank    | ""
+  variable | "MAILTO=ops"
+  delay    | "RANDOM_DELAY=30"
+}
+
+test "in every order of four lines, no job or duration is dropped without a word" {
+  lines: List<Line> = [each(Line.all), each(Line.all), each(Line.all), each(Line.all)]
+  var kept = List<(Text, Length?)>(), refused = List<Text>()
+  for index, line in lines {
+    place = "tab:{index + 1}"
+    match line {
+      :job => kept.push((place, if lines.get(index - 1) == :duration { 7200 } else { none }))
+      :bad_job | :delay => refused.push(place)
+      :duration => if lines.get(index + 1) is not some(:job | :bad_job) { refused.push(place) }
+      :comment | :blank | :variable => {}
+    }
+  }
+
+  text = lines.map(line => line.text).join("\n")
+  expect problems(text).map(message => "{message.cut_text(": ").0}") == refused
+  if refused.is_empty() {
+    expect parse("tab", text).map(entry => (entry.place, entry.noted_duration)) == kept
+  }
 }

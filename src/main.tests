@@ -114,3 +114,11 @@ test "a date that the clock jumped over has only skipped runs" with scenarios {
     expect ran.stdout.contains("skipped  Fri 2011-12-30 01:30")
   })
 }
+
+test "a duration that's parted from its job stops the report, even with a default" with scenarios {
+  crontab_text = "# duration: 2h\n# nightly backup\n0 0 * * * backup\n0 1 * * * billing\n"
+  with_crontabs(() => {
+    expect run_command("- {plain_day} --default-duration 5m", input: crontab_text)
+      == refused(["stdin:1: this duration sets nothing: put it just above its job, or remove it"])
+  })
+}
