@@ -30,6 +30,8 @@
 - A file that's given twice is refused.
 - A `--duration` that ends up setting no job's duration is refused. Its FILE:LINE may leave out the
   file's folders.
+- A comment that plainly gives a duration in another form is refused: `# duration 2h`,
+  `# duration=2h`, `## duration: 2h`, or one after a command. Any other wording is just a comment.
 - A duration is a whole number of seconds above 0, and `1d` is 24 real hours.
 - A `--change` is refused if it leaves the offset as it was, or touches local time that another
   change skips or repeats.

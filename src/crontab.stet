@@ -16,6 +16,7 @@ pub data Entry {
 const timing_variables: List<Text> = ["CRON_TZ", "RANDOM_DELAY"]
 
 const blanks = ascii_set(" \t")
+const separators = ascii_set(" \t:=")
 const name_characters = ascii_set_where(c => c is 'a'..='z' | 'A'..='Z' | '0'..='9' | '_')
 
 type BadLine { message: Text }
@@ -39,6 +40,18 @@ fn noted_length(line: Str) -> Str? {
   comment = try line.trim().strip_prefix("#")
   (label, value) = comment.cut(':')
   if label.trim().equals_no_case_ascii("duration") { (try value).trim() } else { none }
+}
+
+// Whether a line ends in a comment that plainly gives a duration, but not in the form that's read:
+// `# duration 2h`, `# duration=2h`, or `# duration: 2h` after a command.
+fn has_miswritten_duration(line: Str) -> Bool {
+  (before, some(comment)) = line.cut_last('#') else return false
+  if before.bytes.last() is some(byte) and not blanks.has(byte) and byte != '#' { return false }
+  text = comment.trim()
+  label = text.first_bytes("duration".size)
+  label.equals_no_case_ascii("duration")
+    and lengths.parse(text[label.size..].trim_chars(separators)) is not none
+    and noted_length(line) is none
 }
 
 fn parse_duration_comment(line: Str) -> Length? {
@@ -72,7 +85,9 @@ pub fn parse(file_name: Str, text: Str) -> List<Entry> {
   for index, untrimmed in lines {
     line = untrimmed.trim()
     place = "{file_name}:{index + 1}"
-    if is_job_line(line) {
+    if has_miswritten_duration(line) {
+      messages.push("{place}: write \"# duration: LENGTH\" on a line of its own, above the job")
+    } else if is_job_line(line) {
       line_above = if index > 0 { lines[index - 1] } else { "" }
       entries.push(parse_entry(place, line, line_above)) catch bad {
         messages.push("{place}: {bad.message}")

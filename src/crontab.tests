@@ -45,6 +45,20 @@ test "a duration comment that isn't just above a job is refused" {
   expect problems("0 4 * * * a\n# duration: 2h{each("", "\n")}") == ["tab:2: {sets_nothing}"]
 }
 
+test "a duration comment in another form is refused, but prose and commands aren't" {
+  line = each("# duration 2h", "#Duration=2h", "## duration: 2h", "0 1 * * * a\t# duration: 2h")
+  expect problems("{line}\n0 4 * * * b")
+    == ["tab:1: write \"# duration: LENGTH\" on a line of its own, above the job"]
+  expect problems(
+    each(
+      "# duration varies",
+      "# duration",
+      "0 1 * * * curl a/#duration=2h",
+      "0 1 * * * a duration=2h",
+    )
+  ) == []
+}
+
 test "a variable that moves a job's start is refused, wherever and however it's set" {
   name = each("CRON_TZ", "RANDOM_DELAY")
   line = each("{name}=30", "\t{name} = \"30\"", "{name}=")
