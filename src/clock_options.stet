@@ -1,5 +1,6 @@
 // Builds the clock that the command line describes.
 import tzdata
+import zone { Zone }
 import ./clock { Clock, Offset, Reading, Span }
 import ./readings
 import ./refusal { Refusal }
@@ -47,10 +48,30 @@ pub fn from_changes(offset_text: Str, change_texts: [Text]) -> Clock {
 fn from_zone(name: Str, needed: Span) -> Clock {
   rules = tzdata.load(name)
     else fail Refusal("--zone {name}: no such time zone: expected a name such as Europe/Berlin")
+  from_rules(name, rules, needed)
+}
+
+fn from_rules(name: Str, rules: Zone, needed: Span) -> Clock {
+  require Moment.checked_from_seconds(needed.end) is not none
+
+  // The clock has the zone's offset at every second that's needed, so it misses no change.
+  claim if succeeds {
+    every instant in needed.start..=needed.end {
+      result.offset_at(instant) == rules.offset_at(Moment.from_seconds(instant)).seconds
+    }
+  }
 
   var now = Moment.from_seconds(needed.start)
   var built = Clock(rules.offset_at(now).seconds)
   while rules.next_change(now) is some(at) and at.seconds() <= needed.end {
+    invariant needed.start <= now.seconds() and now == Moment.from_seconds(now.seconds())
+    invariant every change in built.changes { change.at <= now.seconds() }
+    invariant built.last_offset() == rules.offset_at(now).seconds
+    invariant every instant in needed.start..=now.seconds() {
+      built.offset_at(instant) == rules.offset_at(Moment.from_seconds(instant)).seconds
+    }
+
+    if at != Moment.from_seconds(at.seconds()) { panic("the tz database has only whole seconds") }
     now = at
     offset = rules.offset_at(at).seconds
     if offset == built.last_offset() { continue }  // Only its abbreviation changed.

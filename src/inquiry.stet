@@ -1,6 +1,6 @@
 // What the administrator is asking about: some jobs, on a clock, over a range of dates.
 import time { Date }
-import ./clock { Change, Clock, Reading, Span, day_seconds }
+import ./clock { Change, Clock, Instant, Reading, Span, day_seconds }
 import ./jobs { Job }
 import ./readings
 
@@ -22,13 +22,45 @@ pub fn Inquiry.changes(self) -> List<Change> {
   )
 }
 
-// The real time that a run can touch if it's going on those dates, whatever the clock. It's none if
-// that goes past the years that a Date can hold.
+// The real time in which a change can affect the report on those dates, whatever the clock. It's
+// none if that goes past the years that a Date can hold.
 pub fn reach(timed: [Job], first_date: Date, last_date: Date) -> Span? {
-  margin = jobs.longest_duration(timed) + day_seconds  // An offset is less than a day.
+  // An offset is less than a day, so the two showings of a reading are less than two days apart.
+  margin = jobs.longest_duration(timed) + 3 * day_seconds
   start = readings.midnight(first_date) - margin
   end = readings.midnight(last_date) + day_seconds + margin
   fits = readings.midnight(Date { year: 0, month: 1, day: 2 }) <= start
     and end <= readings.midnight(Date { year: 9999, month: 12, day: 31 })
   if fits { Span { start, end } } else { none }
+}
+
+// A zone's clock has only the changes within `reach`, so it has to hold all that a report looks at.
+pub proof fn reach_is_enough(
+  inquiry: Inquiry,
+  needed: Span,
+  job: Job,
+  start: Instant,
+  change: Change,
+) {
+  require reach(inquiry.jobs, inquiry.first_date, inquiry.last_date) == needed
+  require inquiry.jobs.has(job)
+
+  spec range = inquiry.span()
+  spec is_within_reach = needed.start < change.at <= needed.end
+
+  // It has any change that skips or repeats some of the dates.
+  claim if change.low() < inquiry.end_reading() and inquiry.first_reading() < change.high() {
+    is_within_reach
+  }
+
+  // It has the whole of any run that's going in the range, and any change that repeats its start.
+  claim if start < range.end and range.start < start + job.duration {
+    needed.start <= start
+      and start + job.duration <= needed.end
+      and if change.low() <= start + inquiry.clock.offset_at(start) < change.high() {
+        is_within_reach
+      } else {
+        true
+      }
+  }
 }

@@ -122,3 +122,30 @@ test "a duration that's parted from its job stops the report, even with a defaul
       == refused(["stdin:1: this duration sets nothing: put it just above its job, or remove it"])
   })
 }
+
+test "a zone's change counts even if it's on the next date in UTC" with scenarios {
+  with_crontabs(() => {
+    ran = run_command(
+      "- --from 2024-04-06 --zone America/Santiago --duration backup=1m",
+      input: "30 23 * * * backup",
+    )
+    expect ran.stdout.contains("stdin:1  2     1m")
+    expect ran.stdout.contains(
+      "At Sun 2024-04-07 00:00 the clock goes back to Sat 2024-04-06 23:00"
+    )
+    expect ran.stdout.contains("repeated, 1st run  Sat 2024-04-06 23:30 -03:00")
+    expect ran.stdout.contains("repeated, 2nd run  Sat 2024-04-06 23:30 -04:00")
+  })
+}
+
+test "the earliest run that's still going is known to be a repeat" with scenarios {
+  with_crontabs(() => {
+    ran = run_command(
+      "- --from 1994-01-01 --zone Pacific/Kwajalein --duration a=212570h",
+      input: "0 23 30 9 * a",
+    )
+    expect ran.stdout.lines().first_where(line => line.contains("1969-09-30 23:00 -12:00"))
+        is some(row)
+      and row.ends_with("; repeated, 2nd run")
+  })
+}
