@@ -4,7 +4,7 @@ import ./clock { Instant, Offset, Reading, Span, day_seconds }
 import ./inquiry { Inquiry }
 import ./jobs
 import ./readings
-import ./schedule { Schedule }
+import ./schedule { Schedule, is_rising }
 
 // `job` is a position in the inquiry's jobs, and `offset` is the clock's at `start`. A run is going
 // from `start` up to, but not including, `end`.
@@ -16,11 +16,24 @@ pub fn Run.reading(self) -> Reading { @start + @offset }
 // The times of day that the schedule names, in seconds from midnight and in order.
 fn times_of_day(schedule: Schedule) -> List<Int> {
   claim every second: Int { result.has(second) == names_time(schedule, second) }
+  claim is_rising(result)
 
   var times = List<Int>()
-  for hour in schedule.hours.values {
+  for hour_index, hour in schedule.hours.values {
+    invariant is_rising(times)
+    invariant every second in times {
+      hour_index > 0 and second < (schedule.hours.values[hour_index - 1] + 1) * 3600
+    }
+
     spec before = times
     for minute_index, minute in schedule.minutes.values {
+      invariant is_rising(times)
+      invariant every second in times {
+        second < hour * 3600
+          or (minute_index > 0
+            and second <= hour * 3600 + schedule.minutes.values[minute_index - 1] * 60)
+      }
+
       invariant every second: Int {
         times.has(second)
           == (before.has(second)
@@ -56,8 +69,12 @@ pub fn due_readings(schedule: Schedule, first: Reading, until: Reading) -> List<
     result.has(reading) == (first <= reading < until and names_reading(schedule, reading))
   }
 
+  // So no reading is there twice.
+  claim is_rising(result)
+
   var due = List<Reading>()
   for day in first.floor_div(day_seconds)..until.ceil_div(day_seconds) {
+    invariant is_rising(due)
     invariant every reading: Reading {
       due.has(reading)
         == (first <= reading < min(until, day * day_seconds) and names_reading(schedule, reading))
@@ -68,6 +85,11 @@ pub fn due_readings(schedule: Schedule, first: Reading, until: Reading) -> List<
     times = times_of_day(schedule)
     spec before = due
     for index, second in times {
+      invariant is_rising(due)
+      invariant every reading in due {
+        reading < midnight or (index > 0 and reading <= midnight + times[index - 1])
+      }
+
       invariant every reading: Reading {
         due.has(reading)
           == (before.has(reading)

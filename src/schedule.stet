@@ -57,14 +57,21 @@ fn parse_term(kind: FieldKind, text: Str) -> Term {
 }
 
 // The values that a field names, in rising order and without repeats.
-pub data Field { values: List<Int>, starts_with_star: Bool }
+pub type Field { pub readonly values: List<Int>, pub readonly starts_with_star: Bool }
+  claim is_rising(@values)
+
+pub spec fn is_rising(values: [Int]) -> Bool {
+  every j in 0..values.size {
+    every i in 0..j { values[i] < values[j] }
+  }
+}
 
 fn expand(kind: FieldKind, terms: [Term]) -> List<Int> {
   claim every value: Int {
     result.has(value) == (kind.low <= value <= kind.high and terms.any(term => names(term, value)))
   }
 
-  claim every i in 1..result.size { result[i - 1] < result[i] }
+  claim is_rising(result)
 
   var values = List<Int>()
   for value in kind.low..kind.high + 1 {
