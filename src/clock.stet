@@ -72,7 +72,18 @@ pub fn Clock.offset_at(self, instant: Instant) -> Offset {
 }
 
 // The first change after `instant`.
-pub fn Clock.next_change(self, instant: Instant) -> Change? { @changes.get(@changes_by(instant)) }
+pub fn Clock.next_change(self, instant: Instant) -> Change? {
+  claim if result is some(change) { instant < change.at }
+
+  // The offset stays as it is until then.
+  claim every later: Instant {
+    if instant <= later and (result is none or later < (result?.at else later)) {
+      @offset_at(later) == @offset_at(instant)
+    }
+  }
+
+  @changes.get(@changes_by(instant))
+}
 
 // When the clock shows a reading. One that's skipped holds the instant of the jump.
 pub type Showing = once(Instant) | twice(Instant, Instant) | skipped(Instant)

@@ -2,7 +2,7 @@
 import ./clock { Change, Instant, Reading }
 import ./inquiry { Inquiry }
 import ./overlaps { Overlap, Sweep }
-import ./runs
+import ./runs { Expansion }
 
 // The times in the range at which one job was due, and which one change skipped or repeated.
 pub data Disturbed { job: Size, readings: List<Reading> }
@@ -54,18 +54,21 @@ pub fn gather(inquiry: Inquiry, limit: Size) -> Findings {
   range_start = inquiry.span().start
   var run_counts = List.filled(inquiry.jobs.size, 0)
   var sweep = Sweep(), by_pair = Map<(Size, Size), Collision>()
-  runs.each_run(inquiry, run => {
-    if run.start >= range_start { run_counts[run.job] += 1 }
-    for overlap in sweep.add(run) {
-      first_job = min(overlap.earlier.job, run.job)
-      second_job = max(overlap.earlier.job, run.job)
-      edit collision = by_pair.get_or_insert_by((first_job, second_job), () => {
-        Collision { first_job, second_job, last_start: run.start }
-      })
+  var expansion = Expansion(inquiry)
+  while expansion.next_batch() is some(batch) {
+    for run in batch {
+      if run.start >= range_start { run_counts[run.job] += 1 }
+      for overlap in sweep.add(run) {
+        first_job = min(overlap.earlier.job, run.job)
+        second_job = max(overlap.earlier.job, run.job)
+        edit collision = by_pair.get_or_insert_by((first_job, second_job), () => {
+          Collision { first_job, second_job, last_start: run.start }
+        })
 
-      collision.record(overlap, limit)
+        collision.record(overlap, limit)
+      }
     }
-  })
+  }
 
   var collisions = by_pair.values()
   collisions.sort_by(collision => (-collision.longest, collision.first_job, collision.second_job))

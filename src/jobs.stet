@@ -5,7 +5,11 @@ import ./refusal { Refusal }
 
 pub data Job { entry: Entry, duration: Length, has_default_duration: Bool = false }
 
-pub fn longest_duration(jobs: [Job]) -> Int { jobs.map(job => job.duration).max() else 0 }
+pub fn longest_duration(jobs: [Job]) -> Int {
+  claim result >= 0 and every job in jobs { job.duration <= result }
+
+  jobs.map(job => job.duration).max() else 0
+}
 
 // One use of `--duration JOB=LENGTH`.
 data Setting { selector: Text, duration: Length }

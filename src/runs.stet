@@ -103,36 +103,121 @@ pub fn due_readings(schedule: Schedule, first: Reading, until: Reading) -> List<
   due
 }
 
-// The runs that start during `stretch` and are still going at `wanted_from` or later, in order of
-// their starts. The clock has `offset` for the whole stretch.
-fn runs_in(inquiry: Inquiry, stretch: Span, offset: Offset, wanted_from: Instant) -> List<Run> {
+// Whether a job starts this run, and it's going at some time in `range`. A job starts whenever the
+// clock shows a time that its line names, so a skipped reading has no run and a repeated one has
+// two.
+pub spec fn is_wanted(inquiry: Inquiry, range: Span, run: Run) -> Bool {
+  inquiry.jobs.get(run.job) is some(job)
+    and run.offset == inquiry.clock.offset_at(run.start)
+    and names_reading(job.entry.schedule, run.start + run.offset)
+    and run.end == run.start + job.duration
+    and max(run.start, range.start) < min(run.end, range.end)
+}
+
+// Whether they're in order of their starts, and no run is there twice.
+pub spec fn is_in_order(runs: [Run]) -> Bool {
+  every j in 0..runs.size {
+    every i in 0..j { runs[i].start <= runs[j].start and runs[i] != runs[j] }
+  }
+}
+
+// One job's wanted runs that start during `stretch`, for all of which the clock has `offset`.
+fn runs_of(inquiry: Inquiry, range: Span, index: Size, stretch: Span, offset: Offset) -> List<Run> {
+  proved require range.start < range.end and stretch.end <= range.end
+  proved require every instant in stretch.start..stretch.end {
+    inquiry.clock.offset_at(instant) == offset
+  }
+
+  claim is_in_order(result)
+  claim every run: Run {
+    result.has(run)
+      == (run.job == index
+        and is_wanted(inquiry, range, run)
+        and stretch.start <= run.start < stretch.end)
+  }
+
+  job = inquiry.jobs[index]
+  earliest = max(stretch.start, range.start - job.duration + 1)
+  due = due_readings(job.entry.schedule, earliest + offset, stretch.end + offset)
+  due.map(reading => {
+    start = reading - offset
+    Run { job: index, start, end: start + job.duration, offset }
+  })
+}
+
+// The same for all the jobs.
+fn runs_in(inquiry: Inquiry, range: Span, stretch: Span, offset: Offset) -> List<Run> {
+  proved require range.start < range.end and stretch.end <= range.end
+  proved require every instant in stretch.start..stretch.end {
+    inquiry.clock.offset_at(instant) == offset
+  }
+
+  claim is_in_order(result)
+  claim every run: Run {
+    result.has(run) == (is_wanted(inquiry, range, run) and stretch.start <= run.start < stretch.end)
+  }
+
   var found = List<Run>()
-  for index, job in inquiry.jobs {
-    earliest = max(stretch.start, wanted_from - job.duration + 1)
-    for reading in due_readings(job.entry.schedule, earliest + offset, stretch.end + offset) {
-      start = reading - offset
-      found.push(Run { job: index, start, end: start + job.duration, offset })
+  for index in 0..inquiry.jobs.size {
+    invariant every j in 0..found.size {
+      every i in 0..j { found[i] != found[j] }
     }
+
+    invariant every run: Run {
+      found.has(run)
+        == (run.job < index
+          and is_wanted(inquiry, range, run)
+          and stretch.start <= run.start < stretch.end)
+    }
+
+    found.append(runs_of(inquiry, range, index, stretch, offset))
   }
 
   found.sort_by_int(run => run.start)
   found
 }
 
-// Visits each run that's going at some time in the range, in order of their starts, including those
+// Gives each run that's going at some time in the range, in order of their starts, including those
 // that began before it. It follows real time, so it never meets a reading that's skipped, and it
 // meets one that's repeated twice. Only a day's runs are in memory at once.
-pub fn each_run(inquiry: Inquiry, visit: fn(Run)) {
-  span = inquiry.span()
-  if span.end <= span.start { return }  // The clock jumped over the whole range.
-
-  var now = span.start - jobs.longest_duration(inquiry.jobs)
-  while now < span.end {
-    offset = inquiry.clock.offset_at(now)
-    next_midnight = now + day_seconds - (now + offset).floor_mod(day_seconds)
-    var end = min(next_midnight, span.end)
-    if inquiry.clock.next_change(now) is some(change) { end = min(end, change.at) }
-    for run in runs_in(inquiry, Span { start: now, end }, offset, span.start) { visit(run) }
-    now = end
+pub type Expansion {
+  pub readonly inquiry: read Inquiry,
+  pub readonly range: Span,
+  pub readonly given: ProofOnly<List<Run>>,
+  now: Instant,
+}
+  claim is_in_order(@given)
+  claim every run: Run {
+    @given.has(run) == (is_wanted(@inquiry, @range, run) and run.start < @now)
   }
+
+pub fn Expansion.new(inquiry: Inquiry) -> Expansion {
+  claim identical(result.inquiry, inquiry) and result.range == inquiry.span() and result.given == []
+
+  range = inquiry.span()
+  now = range.start - jobs.longest_duration(inquiry.jobs)
+  Expansion { inquiry, range, given: proof_only([]), now }
+}
+
+// Returns the runs that start before the next midnight or clock change.
+pub fn Expansion.next_batch(edit self) -> List<Run>? {
+  claim identical(@inquiry, old @inquiry) and @range == old @range
+  claim @given == old @given + (result else [])
+
+  // It doesn't stop until it has given every wanted run.
+  claim if result is none {
+    every run: Run { @given.has(run) == is_wanted(@inquiry, @range, run) }
+  }
+
+  // The range is empty if the clock jumped over all of it.
+  if @range.end <= max(@now, @range.start) { return none }
+
+  offset = @inquiry.clock.offset_at(@now)
+  next_midnight = @now + day_seconds - (@now + offset).floor_mod(day_seconds)
+  var end = min(next_midnight, @range.end)
+  if @inquiry.clock.next_change(@now) is some(change) { end = min(end, change.at) }
+  batch = runs_in(@inquiry, @range, Span { start: @now, end }, offset)
+  @now = end
+  @given = proof_only(@given + batch)
+  batch
 }

@@ -2,9 +2,13 @@ import ./helpers { day_in_berlin }
 
 fn starts(date: Str, crontab_text: Str) -> List<Text> {
   var found = List<Text>()
-  each_run(day_in_berlin(date, crontab_text), run => {
-    found.push("{readings.format(run.reading())} {readings.format_offset(run.offset)}")
-  })
+  asked = day_in_berlin(date, crontab_text)
+  var expansion = Expansion(asked)
+  while expansion.next_batch() is some(batch) {
+    for run in batch {
+      found.push("{readings.format(run.reading())} {readings.format_offset(run.offset)}")
+    }
+  }
 
   found
 }
