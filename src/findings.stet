@@ -1,8 +1,8 @@
 // Goes through an inquiry's runs, and keeps what the report needs.
-import ./clock { Change, Instant, Reading }
+import ./clock { Change, Instant, Reading, Span }
 import ./inquiry { Inquiry }
-import ./overlaps { Overlap, Sweep }
-import ./runs { Expansion }
+import ./overlaps { Overlap, Sweep, overlapping, shared_seconds }
+import ./runs { Expansion, Run, is_in_order, is_wanted }
 
 // The times in the range at which one job was due, and which one change skipped or repeated.
 pub data Disturbed { job: Size, readings: List<Reading> }
@@ -32,10 +32,82 @@ fn Collision.record(edit self, overlap: Overlap, limit: Size) {
   @last_start = overlap.later.start
 }
 
+spec fn is_between(collision: Collision, pair: (Run, Run)) -> Bool {
+  collision.first_job == min(pair.0.job, pair.1.job)
+    and collision.second_job == max(pair.0.job, pair.1.job)
+}
+
+// Whether it has the number of overlaps between its jobs, and the length of the longest.
+spec fn summarizes(collision: Collision, pairs: [(Run, Run)]) -> Bool {
+  collision.ordinary_count + collision.due_to_clock_count
+      == pairs.count(pair => is_between(collision, pair))
+    and (every pair in pairs {
+      not is_between(collision, pair) or shared_seconds(pair) <= collision.longest
+    })
+    and (any pair in pairs {
+      is_between(collision, pair) and shared_seconds(pair) == collision.longest
+    })
+}
+
+// Whether there's one summary for each two jobs that overlap, and none for any others.
+spec fn summarizes_all(collisions: [Collision], pairs: [(Run, Run)]) -> Bool {
+  (every collision in collisions { summarizes(collision, pairs) })
+    and (every pair in pairs {
+      any collision in collisions { is_between(collision, pair) }
+    })
+    and collisions.all_distinct(collision => (collision.first_job, collision.second_job))
+}
+
+// The summaries of the overlaps that have been found so far.
+type Tally { by_jobs: Map<(Size, Size), Collision>, recorded: ProofOnly<List<(Run, Run)>> }
+  claim every key, collision in @by_jobs {
+    key == (collision.first_job, collision.second_job) and summarizes(collision, @recorded)
+  }
+  claim every pair in @recorded {
+    @by_jobs.has((min(pair.0.job, pair.1.job), max(pair.0.job, pair.1.job)))
+  }
+
+fn Tally.new() -> Tally { Tally { by_jobs: Map(), recorded: proof_only([]) } }
+
+fn Tally.record(edit self, overlap: Overlap, limit: Size) {
+  claim @recorded == old @recorded + [(overlap.earlier, overlap.later)]
+
+  first_job = min(overlap.earlier.job, overlap.later.job)
+  second_job = max(overlap.earlier.job, overlap.later.job)
+  edit collision = @by_jobs.get_or_insert_by((first_job, second_job), () => {
+    Collision { first_job, second_job, last_start: overlap.later.start }
+  })
+
+  collision.record(overlap, limit)
+  @recorded = proof_only(@recorded + [(overlap.earlier, overlap.later)])
+}
+
+fn Tally.record_all(edit self, found: [Overlap], limit: Size) {
+  claim @recorded == old @recorded + found.map(overlap => (overlap.earlier, overlap.later))
+
+  for overlap in found { @record(overlap, limit) }
+}
+
+fn Tally.longest_first(self) -> List<Collision> {
+  claim summarizes_all(result, @recorded)
+  claim result.sorted((a, b) => a.longest > b.longest)
+
+  var collisions = @by_jobs.values()
+  collisions.sort_by(collision => (-collision.longest, collision.first_job, collision.second_job))
+  collisions
+}
+
 pub data Findings {
   run_counts: List<Int>,        // How many runs of each job start in the range.
   collisions: List<Collision>,  // Those with the longest overlaps come first.
   changes: List<ChangeEffects>,
+  all_runs: ProofOnly<List<Run>>,
+}
+
+spec fn counts_starts(run_counts: [Int], all_runs: [Run], range: Span) -> Bool {
+  every job, count in run_counts {
+    count == all_runs.count(run => run.job == job and run.start >= range.start)
+  }
 }
 
 fn effects_of(inquiry: Inquiry, change: Change) -> ChangeEffects {
@@ -51,27 +123,45 @@ fn effects_of(inquiry: Inquiry, change: Change) -> ChangeEffects {
 }
 
 pub fn gather(inquiry: Inquiry, limit: Size) -> Findings {
-  range_start = inquiry.span().start
-  var run_counts = List.filled(inquiry.jobs.size, 0)
-  var sweep = Sweep(), by_pair = Map<(Size, Size), Collision>()
-  var expansion = Expansion(inquiry)
-  while expansion.next_batch() is some(batch) {
-    for run in batch {
-      if run.start >= range_start { run_counts[run.job] += 1 }
-      for overlap in sweep.add(run) {
-        first_job = min(overlap.earlier.job, run.job)
-        second_job = max(overlap.earlier.job, run.job)
-        edit collision = by_pair.get_or_insert_by((first_job, second_job), () => {
-          Collision { first_job, second_job, last_start: run.start }
-        })
+  spec range = inquiry.span()
 
-        collision.record(overlap, limit)
-      }
+  // The findings are about every run that's going in the range, each once, and no others.
+  claim is_in_order(result.all_runs)
+  claim every run: Run { result.all_runs.has(run) == is_wanted(inquiry, range, run) }
+
+  claim counts_starts(result.run_counts, result.all_runs, range)
+  claim result.run_counts.size == inquiry.jobs.size
+  claim summarizes_all(result.collisions, overlapping(result.all_runs))
+  claim result.collisions.sorted((a, b) => a.longest > b.longest)
+
+  var expansion = Expansion(inquiry), sweep = Sweep(), tally = Tally()
+  range_start = expansion.range.start
+  var run_counts = List.filled(inquiry.jobs.size, 0)
+  while expansion.next_batch() is some(batch) {
+    invariant identical(expansion.inquiry, inquiry) and expansion.range == range
+    invariant sweep.seen == expansion.given and tally.recorded == overlapping(sweep.seen)
+    invariant sweep.now
+      == if sweep.seen.last() is some(last) { last.start } else { Int.min_value() }
+    invariant counts_starts(run_counts, sweep.seen, range) and run_counts.size == inquiry.jobs.size
+
+    spec before = sweep.seen
+    for index, run in batch {
+      invariant sweep.seen == before + batch[..index] and tally.recorded == overlapping(sweep.seen)
+      invariant sweep.now
+        == if sweep.seen.last() is some(last) { last.start } else { Int.min_value() }
+      invariant counts_starts(run_counts, sweep.seen, range)
+        and run_counts.size == inquiry.jobs.size
+
+      if run.start >= range_start { run_counts[run.job] += 1 }
+      tally.record_all(sweep.add(run), limit)
     }
   }
 
-  var collisions = by_pair.values()
-  collisions.sort_by(collision => (-collision.longest, collision.first_job, collision.second_job))
   changes = inquiry.changes().map(change => effects_of(inquiry, change))
-  Findings { run_counts, collisions, changes }
+  Findings {
+    run_counts,
+    collisions: tally.longest_first(),
+    changes,
+    all_runs: proof_only(sweep.seen),
+  }
 }

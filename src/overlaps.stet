@@ -26,13 +26,32 @@ pub fn Overlap.is_due_to_clock(self) -> Bool {
   is_own_repeat or gap >= @earlier.end - @earlier.start or -gap >= @later.end - @later.start
 }
 
+// How many seconds both runs are going. It's 0 or less if they never are.
+pub spec fn shared_seconds(pair: (Run, Run)) -> Int {
+  min(pair.0.end, pair.1.end) - max(pair.0.start, pair.1.start)
+}
+
+// Every two of the runs that share some real time, each once.
+pub spec fn overlapping(all_runs: [Run]) -> [(Run, Run)] {
+  last = all_runs.last() else return []
+  before = all_runs[..all_runs.size - 1]
+  overlapping(before)
+    + before
+      .filter(other => max(other.start, last.start) < min(other.end, last.end))
+      .map(other => (other, last))
+}
+
 // Takes runs in order of their starts, and keeps only those that are still going.
-pub type Sweep { now: Instant, going: List<Run>, seen: ProofOnly<List<Run>> }
+pub type Sweep {
+  pub readonly now: Instant,
+  going: List<Run>,
+  pub readonly seen: ProofOnly<List<Run>>,
+}
   claim every run in @seen { run.start <= @now }
   claim @going == @seen.filter(run => run.end > @now)
 
 pub fn Sweep.new() -> Sweep {
-  claim result.seen == []
+  claim result.seen == [] and result.now == Int.min_value()
 
   Sweep { now: Int.min_value(), going: [], seen: proof_only([]) }
 }
@@ -49,12 +68,15 @@ proof fn narrowing(seen: [Run], now: Instant, later: Instant) {
 // Returns the overlaps of `run` with the runs that were added before it.
 pub fn Sweep.add(edit self, run: Run) -> List<Overlap> {
   require @now <= run.start
-  claim @seen == old @seen + [run]
+  proved require @now <= run.start
+  claim @seen == old @seen + [run] and @now == run.start
 
   // There's one overlap for each earlier run that shares some time with this one, and no others.
   claim result.map(overlap => overlap.earlier)
     == (old @seen).filter(other => max(other.start, run.start) < min(other.end, run.end))
   claim every overlap in result { overlap.later == run }
+  claim overlapping(@seen)
+    == overlapping(old @seen) + result.map(overlap => (overlap.earlier, overlap.later))
 
   proof narrowing(@seen, @now, run.start)
   @going.retain(other => other.end > run.start)
