@@ -18,6 +18,10 @@ pub fn Change.low(self) -> Reading { @at + min(@before, @after) }
 
 pub fn Change.high(self) -> Reading { @at + max(@before, @after) }
 
+pub spec fn Change.disturbs(self, reading: Reading) -> Bool {
+  @at + min(@before, @after) <= reading < @at + max(@before, @after)
+}
+
 pub type Clock { pub readonly first_offset: Offset, pub readonly changes: List<Change> }
   claim every i in 0..@changes.size {
     @changes[i].before == if i == 0 { @first_offset } else { @changes[i - 1].after }
@@ -127,6 +131,9 @@ pub fn Clock.find(self, reading: Reading) -> Showing {
 
   claim if result is :twice(first, second) { first < second }
 
+  // It's skipped or repeated exactly when it's between some change's `low` and `high`.
+  claim (result is :once(_)) == every change in @changes { not change.disturbs(reading) }
+
   // The clock shows no later reading before it reaches this one, and no earlier one after it has
   // passed this one for good.
   claim every instant: Instant {
@@ -158,6 +165,15 @@ pub data Span { start: Instant, end: Instant }
 pub fn Clock.span_of(self, first: Reading, until: Reading) -> Span {
   claim every instant: Instant {
     if first <= instant + @offset_at(instant) < until { result.start <= instant < result.end }
+  }
+
+  // It starts just as the clock first gets to `first`, and ends just as it leaves for the last
+  // time.
+  claim result.start + @offset_at(result.start) >= first
+  claim every last: Instant { last + 1 != result.end or last + @offset_at(last) < until }
+  claim every instant: Instant {
+    (instant >= result.start or instant + @offset_at(instant) < first)
+      and (instant < result.end or instant + @offset_at(instant) >= until)
   }
 
   Span { start: @find(first).reached(), end: @find(until - 1).passed() }

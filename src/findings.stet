@@ -2,7 +2,7 @@
 import ./clock { Change, Instant, Reading, Span }
 import ./inquiry { Inquiry }
 import ./overlaps { Overlap, Sweep, overlapping, shared_seconds }
-import ./runs { Expansion, Run, is_in_order, is_wanted }
+import ./runs { Expansion, Run, is_in_order, is_wanted, names_reading }
 
 // The times in the range at which one job was due, and which one change skipped or repeated.
 pub data Disturbed { job: Size, readings: List<Reading> }
@@ -110,11 +110,39 @@ spec fn counts_starts(run_counts: [Int], all_runs: [Run], range: Span) -> Bool {
   }
 }
 
+spec fn lists(disturbed: [Disturbed], job: Size, reading: Reading) -> Bool {
+  any item in disturbed { item.job == job and item.readings.has(reading) }
+}
+
+// Whether it has exactly the due times from `first` up to `until` that its change skips or repeats.
+spec fn is_exact(effects: ChangeEffects, inquiry: Inquiry, first: Reading, until: Reading) -> Bool {
+  every index, job in inquiry.jobs {
+    every reading: Reading {
+      lists(effects.disturbed, index, reading)
+        == (first <= reading < until
+          and effects.change.disturbs(reading)
+          and names_reading(job.entry.schedule, reading))
+    }
+  }
+}
+
 fn effects_of(inquiry: Inquiry, change: Change) -> ChangeEffects {
+  claim result.change == change
+  claim is_exact(result, inquiry, inquiry.first_reading(), inquiry.end_reading())
+
   first = max(change.low(), inquiry.first_reading())
   until = min(change.high(), inquiry.end_reading())
   var disturbed = List<Disturbed>()
   for index, job in inquiry.jobs {
+    invariant every item in disturbed { item.job < index }
+    invariant every done in 0..index {
+      every reading: Reading {
+        lists(disturbed, done, reading)
+          == (first <= reading < until
+            and names_reading(inquiry.jobs[done].entry.schedule, reading))
+      }
+    }
+
     due = runs.due_readings(job.entry.schedule, first, until)
     if not due.is_empty() { disturbed.push(Disturbed { job: index, readings: due }) }
   }
@@ -133,6 +161,20 @@ pub fn gather(inquiry: Inquiry, limit: Size) -> Findings {
   claim result.run_counts.size == inquiry.jobs.size
   claim summarizes_all(result.collisions, overlapping(result.all_runs))
   claim result.collisions.sorted((a, b) => a.longest > b.longest)
+
+  // Each change that skips or repeats some of the dates is there, with the times that were due.
+  claim every change in inquiry.clock.changes {
+    every reading in inquiry.first_reading()..inquiry.end_reading() {
+      if change.disturbs(reading) {
+        any effects in result.changes { effects.change == change }
+      }
+    }
+  }
+
+  claim every effects in result.changes {
+    inquiry.clock.changes.has(effects.change)
+      and is_exact(effects, inquiry, inquiry.first_reading(), inquiry.end_reading())
+  }
 
   var expansion = Expansion(inquiry), sweep = Sweep(), tally = Tally()
   range_start = expansion.range.start

@@ -21,6 +21,19 @@ pub fn Overlap.length(self) -> Int {
 
 // Whether the same two crontab times wouldn't have overlapped on a clock that never changed.
 pub fn Overlap.is_due_to_clock(self) -> Bool {
+  spec earlier_due = @earlier.start + @earlier.offset
+  spec later_due = @later.start + @later.offset
+  spec steady_end = min(@earlier.end + @earlier.offset, @later.end + @later.offset)
+  claim result
+    == (steady_end <= max(earlier_due, later_due)
+      or (@earlier.job == @later.job and earlier_due == later_due))
+
+  // Two different runs that start under the same offset are never blamed on the clock.
+  claim if @earlier.offset == @later.offset
+      and (@earlier.job != @later.job or @earlier.start != @later.start) {
+    not result
+  }
+
   gap = @later.reading() - @earlier.reading()
   is_own_repeat = @earlier.job == @later.job and gap == 0
   is_own_repeat or gap >= @earlier.end - @earlier.start or -gap >= @later.end - @later.start

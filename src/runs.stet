@@ -56,7 +56,7 @@ spec fn names_time(schedule: Schedule, second: Int) -> Bool {
     and schedule.minutes.values.has(second / 60 % 60)
 }
 
-spec fn names_reading(schedule: Schedule, reading: Reading) -> Bool {
+pub spec fn names_reading(schedule: Schedule, reading: Reading) -> Bool {
   day = reading.floor_div(day_seconds)
   names_time(schedule, reading - day * day_seconds)
     and DayNumber.of(day) is some(number)
