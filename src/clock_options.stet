@@ -26,8 +26,9 @@ pub fn from_changes(offset_text: Str, change_texts: [Text]) -> Clock {
       else fail Refusal("--change {text}: expected WHEN=OFFSET, as in 2026-03-29T02:00=+02:00")
   })
 
+  // Two changes can share a reading only if the clock goes back first, to the lower offset.
   var built = Clock(first_offset)
-  for change in changes.sorted_by(change => change.reading) {
+  for change in changes.sorted_by(change => (change.reading, change.offset)) {
     // This usually means that --offset was given as the offset after the change.
     if change.offset == built.last_offset() {
       fail Refusal(

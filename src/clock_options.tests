@@ -13,6 +13,12 @@ test "a change is given by what the clock reads just before it, in any order" {
   ]
 }
 
+test "two changes at the same reading are accepted in either order" {
+  changes: List<Text> = ["2026-03-01T02:00=+00:00", "2026-03-01T02:00=+02:00"]
+  built = from_changes("+01:00", each(changes, changes.reversed()))
+  expect built.changes.map(change => Int(change.after)) == [0, 7200]
+}
+
 test "a clock that makes no sense is refused" {
   expect problem("CET", []).starts_with("--offset CET: expected")
   expect problem("+01:00", [each("2026-03-29=+02:00", "2026-03-29T02:00")]).contains("WHEN=OFFSET")
