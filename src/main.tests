@@ -1,5 +1,7 @@
 // These tests run the real main on a simulated machine.
 import server/scenarios { CommandResult, run_command, write_file }
+import ./model { ModelClock, ModelJob, World }
+import ./model_report
 
 const ops = "# duration: 1h\n30 1 * * * backup --full\n"
 const billing = "0 3 1 * 0 billing\n"
@@ -148,4 +150,48 @@ test "the earliest run that's still going is known to be a repeat" with scenario
         is some(row)
       and row.ends_with("; repeated, 2nd run")
   })
+}
+
+fn expect_model_report(world: World, limit: Int) {
+  dates =
+    "--from {model.date_text(world.first_minute())} --to {model.date_text(world.last_minute())}"
+  changes = world.change_texts().map(text => "--change {text}").join(" ")
+  clock_arguments = "--offset {model.offset_text(world.clock.offset)} {changes}"
+  with_crontabs(() => {
+    ran = run_command("- {dates} {clock_arguments} --limit {limit}", input: world.crontab())
+    expect ran.exit_code == 0 and ran.stderr == ""
+    printed = ran.stdout.lines()
+      .filter(line => not line.is_empty())
+      .map(line => line.words().list().join(" "))
+    expect printed == model_report.expected_lines(world, limit)
+  })
+}
+
+type Limit = Int where 0 <= it <= 6
+
+test "every line of the report is the model's" (world: World, limit: Limit) with scenarios {
+  expect_model_report(world, limit)
+}
+
+// Generated jobs are often not due. These run all night, and their day fields match in a different
+// way on each day, so that a reason for the wrong date shows.
+test "so is the report on a busy night, for each clock and date" with scenarios {
+  either = ModelJob {
+    minutes: :ends,
+    hours: :night,
+    days: :several,
+    months: :star,
+    weekdays: :weekend,
+    takes: :just_over,
+  }
+
+  busy = [
+    either,
+    ModelJob { ..either, minutes: :halves, days: :star, weekdays: :star, takes: :half_hour },
+    ModelJob { ..either, minutes: :zero, days: :odd, weekdays: :stepped, takes: :long },
+  ]
+  expect_model_report(
+    World { jobs: busy, clock: each(ModelClock.all), first_day: each(1, 2, 3), more_days: 0 },
+    6,
+  )
 }

@@ -3,50 +3,50 @@
 // 2026-02-27, and the range is in the four days from Saturday the 28th. A `tick` is a real minute,
 // and a `minute` is one that the clock shows.
 
-table Minutes | text: Str  | values: List<Int> {
-  zero        | "0"        | [0]
-  ends        | "0,59"     | [0, 59]
-  halves      | "*/30"     | [0, 30]
-  stepped     | "15-50/30" | [15, 45]
+pub table Minutes | text: Str  | values: List<Int> {
+  zero            | "0"        | [0]
+  ends            | "0,59"     | [0, 59]
+  halves          | "*/30"     | [0, 30]
+  stepped         | "15-50/30" | [15, 45]
 }
 
-table Hours | text: Str | values: List<Int> {
-  two       | "2"       | [2]
-  night     | "0-3,23"  | [0, 1, 2, 3, 23]
-  stepped   | "*/11"    | [0, 11, 22]
+pub table Hours | text: Str | values: List<Int> {
+  two           | "2"       | [2]
+  night         | "0-3,23"  | [0, 1, 2, 3, 23]
+  stepped       | "*/11"    | [0, 11, 22]
 }
 
-table Days | text: Str | values: List<Int> {
-  star     | "*"       | []
-  first    | "1"       | [1]
-  several  | "2,26-28" | [2, 26, 27, 28]
-  stepped  | "*/2"     | [1, 3, 5, 25, 27]
-  odd      | "1-31/2"  | [1, 3, 5, 25, 27]
-}
-
-table Months | text: Str | values: List<Int> {
-  star       | "*"       | [2, 3]
-  march      | "3"       | [3]
-}
-
-table Weekdays | text: Str | values: List<Int> {
+pub table Days | text: Str | values: List<Int> {
   star         | "*"       | []
-  sunday       | "0"       | [0]
-  weekend      | "6-7"     | [6, 0]
-  monday       | "1"       | [1]
-  stepped      | "*/2"     | [0, 2, 4, 6]
+  first        | "1"       | [1]
+  several      | "2,26-28" | [2, 26, 27, 28]
+  stepped      | "*/2"     | [1, 3, 5, 25, 27]
+  odd          | "1-31/2"  | [1, 3, 5, 25, 27]
 }
 
-table Takes | seconds: Int {
-  brief     | 60
-  second    | 1
-  half_hour | 1800
-  hour      | 3600
-  just_over | 3601
-  over_hour | 3660
-  long      | 9000
-  all_day   | 86_400
-  two_days  | 180_030
+pub table Months | text: Str | values: List<Int> {
+  star           | "*"       | [2, 3]
+  march          | "3"       | [3]
+}
+
+pub table Weekdays | text: Str | values: List<Int> {
+  star             | "*"       | []
+  sunday           | "0"       | [0]
+  weekend          | "6-7"     | [6, 0]
+  monday           | "1"       | [1]
+  stepped          | "*/2"     | [0, 2, 4, 6]
+}
+
+pub table Takes | seconds: Int {
+  brief         | 60
+  second        | 1
+  half_hour     | 1800
+  hour          | 3600
+  just_over     | 3601
+  over_hour     | 3660
+  long          | 9000
+  all_day       | 86_400
+  two_days      | 180_030
 }
 
 pub data ModelJob {
