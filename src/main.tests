@@ -66,6 +66,17 @@ test "problems in all the files are reported together, with no report" with scen
   })
 }
 
+test "a crontab with no jobs says so, and a command line with no crontab is refused"
+    with scenarios {
+  with_crontabs(() => {
+    ran = run_command("- {plain_day}", input: "# 0 2 * * * off\n")
+    expect ran.exit_code == 0 and ran.stdout.contains("JOBS\n  None.\n")
+    ran_without = run_command(plain_day)
+    expect ran_without.exit_code == 2 and ran_without.stdout == ""
+    expect run_command("- - {plain_day}") == refused(["stdin was given twice"])
+  })
+}
+
 test "a crontab can't send controls to the terminal" with scenarios {
   with_crontabs(() => {
     listed = run_command("- --duration a=1m {plain_day}", input: concat([

@@ -12,6 +12,44 @@ test "numbers, lists, ranges and steps" {
   expect parse_field(:month, "*/6").values == [1, 7]
 }
 
+// The proof of `expand` starts after the parser, so this writes a field out and counts it by hand.
+data WrittenTerm { form: Form, a: u8, b: u8, step: u8 }
+type Form = number | range | stepped_range | star | stepped_star
+
+test "a field that's written out names the values that it should" (
+  kind: FieldKind,
+  first: WrittenTerm,
+  more: List<WrittenTerm>,
+) {
+  var texts = List<Text>(), named = Set<Int>()
+  for term in [first] + more.first_items(2) {
+    count = kind.high - kind.low + 1
+    low = kind.low + min(term.a % count, term.b % count)
+    high = kind.low + max(term.a % count, term.b % count)
+    step = Int(term.step) + 1
+    (from, to, stride) = match term.form {
+      :number => (high, high, 1)
+      :range => (low, high, 1)
+      :stepped_range => (low, high, step)
+      :star => (kind.low, kind.high, 1)
+      :stepped_star => (kind.low, kind.high, step)
+    }
+
+    for value in from..=to by stride { named.add(value) }
+    texts.push(match term.form {
+      :number => "{high}"
+      :range => "{low}-{high}"
+      :stepped_range => "{low}-{high}/{step}"
+      :star => "*"
+      :stepped_star => "*/{step}"
+    })
+  }
+
+  field = parse_field(kind, texts.join(","))
+  expect field.values == named.keys().sorted()
+  expect field.starts_with_star == (first.form is :star | :stepped_star)
+}
+
 test "each field has its own range" {
   (kind, low, high) = each(
     (FieldKind.minute, 0, 59),

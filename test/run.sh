@@ -18,6 +18,14 @@ echo '@daily backup' | "$PROGRAM" - --from 2026-03-08 --zone UTC > out 2> err ||
 [ ! -s out ]
 expect_text err 'stdin:1: nicknames'
 
+# A report that can't be written isn't taken for a success.
+if [ -w /dev/full ]; then
+  code=0
+  "$PROGRAM" ops --from 2026-03-08 --zone UTC > /dev/full 2> err || code=$?
+  [ "$code" = 3 ]
+  expect_text err 'the report is incomplete'
+fi
+
 # Five jobs that run every minute, and 240 that run daily: 2.7 million runs.
 for n in $(seq 5); do echo "* * * * * poll$n"; done > busy
 for n in $(seq 0 239); do echo "$((n % 10 * 6)) $((n / 10)) * * * daily$n"; done >> busy
