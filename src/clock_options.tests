@@ -34,6 +34,12 @@ test "a zone gives the same clock as its changes written out" {
   expect named.first_offset == written.first_offset and named.changes == written.changes
 }
 
+test "a zone that only renames its time has no change" {
+  // On 2016-09-07, Turkey's summer time became its standard time.
+  september_2016 = Span { start: 1_472_688_000, end: 1_475_280_000 }
+  expect from_zone("Europe/Istanbul", september_2016).changes == []
+}
+
 test "every zone makes a clock from 1800 to 2050, which agrees with it" {
   needed = Span { start: -5_364_662_400, end: 2_524_608_000 }
   for name in tzdata.names() {

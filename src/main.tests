@@ -151,6 +151,16 @@ test "a zone's change counts even if it's on the next date in UTC" with scenario
   })
 }
 
+test "a zone gives the same report for a whole year as its changes written out" with scenarios {
+  arguments = "ops billing --from 2026-01-01 --to 2026-12-31 --default-duration 20m"
+  with_crontabs(() => {
+    named = run_command("{arguments} --zone Europe/Berlin")
+    expect named == run_command("{arguments} {berlin}")
+    expect named.stdout.count(" the clock jumps forward ") == 1
+    expect named.stdout.count(" the clock goes back ") == 1
+  })
+}
+
 test "the earliest run that's still going is known to be a repeat" with scenarios {
   with_crontabs(() => {
     ran = run_command(
