@@ -74,11 +74,30 @@ These parts are proved, for every input on which they return:
 - A job is due on exactly the days that the day rule gives, and the record of which day fields
   matched is right. On those days it's due at exactly its hours and minutes.
 - A local time is found at all the real instants when the clock shows it, and no others. So it's
-  called skipped or repeated only if it is. The range in real time misses no instant of its dates.
-- Given runs in order of their starts, each pair that shares real time is found once, no other pair
-  is, and the length of their overlap is right. The order is checked on every call.
+  called skipped or repeated only if it is. The range in real time starts just as the clock first
+  gets to its first midnight, and ends just as the clock leaves its last date for good.
+- Given the parsed jobs and the clock, the runs are exactly those that are going in the range,
+  including any that began before it, and each is there once. A skipped time has no run, and a
+  repeated one has two. Each job's count is of its runs that start in the range.
+- Every two of those runs that share real time are counted once, under their pair of jobs, and no
+  others are. Each overlap's length is right, as is each pair's longest, and the pairs are in order
+  with the longest first.
+- An overlap is judged to be "only because the clock changed" exactly when the same two crontab
+  times wouldn't have overlapped on a steady clock, or a repeated run meets itself.
+- Each change that skips or repeats some of the dates is found, with exactly the times in the range
+  at which each job was due in it.
+- A zone's clock has the tz database's offset at every second of the period that it's built for. The
+  period that's worked out for a report holds all of its runs, and each change that skips or repeats
+  its dates or the start of one of its runs. That the first is given the second is only tested.
 
-The rest is only tested: reading crontabs and options, choosing durations, turning due times into
-runs (each just once, including those from before the range), gathering the skipped and repeated
-runs, blaming the clock, the summaries and the wording. The overlaps, run counts, skips and repeats
-are compared on generated crontabs with a model that watches the clock tick minute by minute.
+The proofs start after the input is read, and stop before anything is worded. The rest is only
+tested: reading crontabs, dates and options, refusing what can't be read, choosing durations,
+building a clock from `--offset` and `--change`, choosing which entries a summary lists, counting
+those that it blames on the clock or leaves out, listing a skipped or repeated time just once, and
+all that's printed, including the day field that matched, the times, and "1st run" or "2nd run".
+
+Every line of the printed report, apart from its spacing, is compared on generated crontabs with a
+model that watches the clock tick minute by minute. The model has three jobs, one or two days, up to
+four clock changes, durations from a second to over two days, and day fields such as `*/2`. Around
+the changes of seven real zones, the report is compared with one that has years more of the zone's
+history. The tz database itself is taken on trust.
