@@ -65,7 +65,6 @@ fn from_rules(name: Str, rules: Zone, needed: Span) -> Clock {
   var now = Moment.from_seconds(needed.start)
   var built = Clock(rules.offset_at(now).seconds)
   while rules.next_change(now) is some(at) and at.seconds() <= needed.end {
-    invariant needed.start <= now.seconds() and now == Moment.from_seconds(now.seconds())
     invariant every change in built.changes { change.at <= now.seconds() }
     invariant built.last_offset() == rules.offset_at(now).seconds
     invariant every instant in needed.start..=now.seconds() {

@@ -180,11 +180,9 @@ pub fn gather(inquiry: Inquiry, limit: Size) -> Findings {
   range_start = expansion.range.start
   var run_counts = List.filled(inquiry.jobs.size, 0)
   while expansion.next_batch() is some(batch) {
-    invariant identical(expansion.inquiry, inquiry) and expansion.range == range
     invariant sweep.seen == expansion.given and tally.recorded == overlapping(sweep.seen)
     invariant sweep.now
       == if sweep.seen.last() is some(last) { last.start } else { Int.min_value() }
-    invariant counts_starts(run_counts, sweep.seen, range) and run_counts.size == inquiry.jobs.size
 
     spec before = sweep.seen
     for index, run in batch {

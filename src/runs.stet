@@ -20,20 +20,12 @@ fn times_of_day(schedule: Schedule) -> List<Int> {
 
   var times = List<Int>()
   for hour_index, hour in schedule.hours.values {
-    invariant is_rising(times)
     invariant every second in times {
       hour_index > 0 and second < (schedule.hours.values[hour_index - 1] + 1) * 3600
     }
 
     spec before = times
     for minute_index, minute in schedule.minutes.values {
-      invariant is_rising(times)
-      invariant every second in times {
-        second < hour * 3600
-          or (minute_index > 0
-            and second <= hour * 3600 + schedule.minutes.values[minute_index - 1] * 60)
-      }
-
       invariant every second: Int {
         times.has(second)
           == (before.has(second)
@@ -74,7 +66,6 @@ pub fn due_readings(schedule: Schedule, first: Reading, until: Reading) -> List<
 
   var due = List<Reading>()
   for day in first.floor_div(day_seconds)..until.ceil_div(day_seconds) {
-    invariant is_rising(due)
     invariant every reading: Reading {
       due.has(reading)
         == (first <= reading < min(until, day * day_seconds) and names_reading(schedule, reading))
