@@ -88,7 +88,8 @@ These parts are proved, for every input on which they return:
   at which each job was due in it.
 - A zone's clock has the tz database's offset at every second of the period that it's built for. The
   period that's worked out for a report holds all of its runs, and each change that skips or repeats
-  its dates or the start of one of its runs. That the first is given the second is only tested.
+  its dates or the start of one of its runs. That the command builds the clock for that very period
+  is only tested.
 
 The proofs start after the input is read, and stop before anything is worded. The rest is only
 tested: reading crontabs, dates and options, refusing what can't be read, choosing durations,
