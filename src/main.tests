@@ -136,6 +136,16 @@ test "a duration that's parted from its job stops the report, even with a defaul
   })
 }
 
+test "a duration for one line doesn't shorten another job and hide its overlap" with scenarios {
+  (other_file, command) = each(("old/db", "dump"), ("web", "dump --host db:2345"))
+  with_crontabs(() => {
+    write_file("db", "# weekly\n0 9 * * * vacuum\n")
+    write_file(other_file, "# duration: 2h\n0 0 * * * {command}\n0 1 * * * billing\n")
+    ran = run_command("db {other_file} {plain_day} --duration billing=5m --duration db:2=1m")
+    expect ran.stdout.contains("{other_file}:2 and {other_file}:3 overlap once, for 5m.")
+  })
+}
+
 test "a zone's change counts even if it's on the next date in UTC" with scenarios {
   with_crontabs(() => {
     ran = run_command(
