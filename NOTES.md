@@ -28,8 +28,10 @@
   move a job's start.
 - A step has to follow `*` or a range, so `5/15` is refused, and so is a range that wraps, as `22-2`.
 - A file that's given twice is refused.
-- A `--duration` that ends up setting no job's duration is refused. Its FILE:LINE may leave out the
-  file's folders.
+- A `--duration` that ends up setting no job's duration is refused.
+- A FILE:LINE sets just one job, and isn't looked for in the commands if FILE names a crontab that
+  has jobs. It may leave out the file's folders, but a file that was given by that very name comes
+  first, and it's refused if it could still mean two jobs.
 - A comment that plainly gives a duration in another form is refused: `# duration 2h`,
   `# duration=2h`, `## duration: 2h`, or one after a command. Any other wording is just a comment.
 - A duration is a whole number of seconds above 0, and `1d` is 24 real hours.

@@ -3,14 +3,17 @@ import ./lengths { Length }
 import ./refusal { Refusal }
 import ./schedule { Schedule }
 
-// A line that schedules a job. `place` is its FILE:LINE, and `fields` is its schedule as written.
+// A line that schedules a job. `fields` is its schedule as written.
 pub data Entry {
-  place: Text,
+  file_name: Text,
+  line_number: Int,
   fields: Text,
   schedule: Schedule,
   command: Text,
   noted_duration: Length?,
 }
+
+pub fn Entry.place(self) -> Text { "{@file_name}:{@line_number}" }
 
 // These variables move a job's start, so a report that passed over them would be wrong.
 const timing_variables: List<Text> = ["CRON_TZ", "RANDOM_DELAY"]
@@ -61,7 +64,7 @@ fn parse_duration_comment(line: Str) -> Length? {
 
 // Only the line just above can give the duration, so that a job that's commented out doesn't leave
 // its duration to the next one.
-fn parse_entry(place: Str, line: Str, line_above: Str) -> Entry {
+fn parse_entry(file_name: Str, line_number: Int, line: Str, line_above: Str) -> Entry {
   if line.starts_with("@") {
     fail BadLine { message: "nicknames such as @daily aren't supported: use five time fields" }
   }
@@ -76,7 +79,14 @@ fn parse_entry(place: Str, line: Str, line_above: Str) -> Entry {
 
   parsed = schedule.parse(fields) catch bad { fail BadLine { message: bad.message() } }
   noted_duration = parse_duration_comment(line_above)
-  Entry { place, fields: fields.join(" "), schedule: parsed, command: rest, noted_duration }
+  Entry {
+    file_name,
+    line_number,
+    fields: fields.join(" "),
+    schedule: parsed,
+    command: rest,
+    noted_duration,
+  }
 }
 
 pub fn parse(file_name: Str, text: Str) -> List<Entry> {
@@ -89,7 +99,7 @@ pub fn parse(file_name: Str, text: Str) -> List<Entry> {
       messages.push("{place}: write \"# duration: LENGTH\" on a line of its own, above the job")
     } else if is_job_line(line) {
       line_above = if index > 0 { lines[index - 1] } else { "" }
-      entries.push(parse_entry(place, line, line_above)) catch bad {
+      entries.push(parse_entry(file_name, index + 1, line, line_above)) catch bad {
         messages.push("{place}: {bad.message}")
       }
     } else if variable_name(line) is some(name) and timing_variables.has(name) {

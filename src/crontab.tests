@@ -1,5 +1,5 @@
 fn summary(text: Str) -> List<Text> {
-  parse("tab", text).map(entry => "{entry.place}|{entry.fields}|{entry.command}")
+  parse("tab", text).map(entry => "{entry.place()}|{entry.fields}|{entry.command}")
 }
 
 fn problems(text: Str) -> List<Text> {
@@ -94,6 +94,6 @@ test "in every order of four lines, no job or duration is dropped without a word
   text = lines.map(line => line.text).join("\n")
   expect problems(text).map(message => "{message.cut_text(": ").0}") == refused
   if refused.is_empty() {
-    expect parse("tab", text).map(entry => (entry.place, entry.noted_duration)) == kept
+    expect parse("tab", text).map(entry => (entry.place(), entry.noted_duration)) == kept
   }
 }

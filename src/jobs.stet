@@ -11,36 +11,69 @@ pub fn longest_duration(jobs: [Job]) -> Int {
   jobs.map(job => job.duration).max() else 0
 }
 
-// One use of `--duration JOB=LENGTH`.
-data Setting { selector: Text, duration: Length }
+// What the JOB in `--duration JOB=LENGTH` stands for.
+type Selector = line(file_name: Text, line_number: Int) | command_part(Text)
 
-fn parse_setting(text: Str) -> Setting {
+fn Selector.selects(self, entry: Entry) -> Bool {
+  match self {
+    :line(file_name, line_number) =>
+      entry.file_name == file_name and entry.line_number == line_number
+    :command_part(text) => entry.command.contains(text)
+  }
+}
+
+// The jobs in the file that was given as `name`, or failing that, in those that add folders to it.
+fn entries_in(name: Str, entries: [Entry]) -> List<Entry> {
+  exact = entries.filter(entry => entry.file_name == name)
+  if exact.is_empty() {
+    entries.filter(entry => entry.file_name.ends_with("/{name}"))
+  } else {
+    exact
+  }
+}
+
+// A FILE:LINE means just one job. It's never looked for in the commands, where db:5 would find the
+// address db:5432.
+fn parse_selector(text: Str, entries: [Entry]) -> Selector {
+  (name, some(digits)) = text.cut_last(':') else return :command_part(text)
+  line_number = digits.parse_digits(10) else return :command_part(text)
+  in_file = entries_in(name, entries)
+  if in_file.is_empty() { return :command_part(text) }
+
+  match in_file.filter(entry => entry.line_number == line_number) {
+    [] => :line(name, line_number)
+    [entry] => :line(entry.file_name, line_number)
+    several => {
+      places = several.map(entry => entry.place()).join(" or ")
+      fail Refusal("--duration {text}: this could be {places}: give the file's folders too")
+    }
+  }
+}
+
+// One use of `--duration JOB=LENGTH`.
+data Setting { selector: Selector, duration: Length }
+
+fn parse_setting(text: Str, entries: [Entry]) -> Setting {
   // A command may have an = of its own, but a length can't.
-  (selector, length) = text.cut_last('=')
-  if length is some(written) and not selector.is_empty() {
+  (job, length) = text.cut_last('=')
+  if length is some(written) and not job.is_empty() {
     duration = lengths.parse(written) else fail Refusal("--duration {text}: {lengths.advice}")
-    return Setting { selector, duration }
+    return Setting { selector: parse_selector(job, entries), duration }
   }
 
   fail Refusal("--duration {text}: expected JOB=LENGTH, as in backup=45m or crontab:12=45m")
 }
 
-fn Setting.selects(self, entry: Entry) -> Bool {
-  entry.place == @selector
-    or entry.place.ends_with("/{@selector}")
-    or entry.command.contains(@selector)
-}
-
 // A job takes the last setting that selects it, or else its comment, or else the default.
 pub fn with_durations(entries: [Entry], setting_texts: [Text], default_text: Text?) -> List<Job> {
-  settings = setting_texts.map(text => parse_setting(text))
+  settings = setting_texts.map(text => parse_setting(text, entries))
   default = default_text.map(text => {
     lengths.parse(text) else fail Refusal("--default-duration {text}: {lengths.advice}")
   })
 
   var jobs = List<Job>(), messages = List<Text>(), used = Set<Int>()
   for entry in entries {
-    if settings.find_last_where(setting => setting.selects(entry)) is some(index) {
+    if settings.find_last_where(setting => setting.selector.selects(entry)) is some(index) {
       used.add(index)
       jobs.push(Job { entry, duration: settings[index].duration })
     } else if entry.noted_duration is some(duration) {
@@ -49,7 +82,7 @@ pub fn with_durations(entries: [Entry], setting_texts: [Text], default_text: Tex
       jobs.push(Job { entry, duration, has_default_duration: true })
     } else {
       messages.push(
-        "{entry.place}: no duration: give --duration {entry.place}=LENGTH or --default-duration"
+        "{entry.place()}: no duration: give --duration {entry.place()}=LENGTH or --default-duration"
           + ", or put \"# duration: LENGTH\" on the line above"
       )
     }
@@ -58,8 +91,10 @@ pub fn with_durations(entries: [Entry], setting_texts: [Text], default_text: Tex
   // A mistyped setting would otherwise leave its job with the default, and hide its overlaps.
   for index, setting in settings {
     if used.has(index) { continue }
-    reason = if entries.any(entry => setting.selects(entry)) {
+    reason = if entries.any(entry => setting.selector.selects(entry)) {
       "later --duration options override it for every job that it matches"
+    } else if setting.selector is :line(_, _) {
+      "there's no job on that line"
     } else {
       "no job has that FILE:LINE, or that text in its command"
     }

@@ -20,6 +20,19 @@ test "a line is selected with or without its folder" {
   expect minutes(["etc/tab:3=5m", "tab:4=7m"], none) == [120, 5, 7]
 }
 
+test "a line with no job is refused, and so is one that could be in either of two files" {
+  expect problems(["tab:1=5m"]) == ["--duration tab:1=5m: there's no job on that line"]
+  entries = crontab.parse("a/tab", sample) + crontab.parse("b/tab", sample)
+  expect with_durations(entries, ["tab:2=5m"], "1m") fails Refusal {
+    messages: ["--duration tab:2: this could be a/tab:2 or b/tab:2: give the file's folders too"],
+  }
+}
+
+test "an address is part of a command, unless its host is the name of a crontab" {
+  entries = crontab.parse("tab", "0 0 * * * dump db:5432\n0 0 * * * other")
+  expect with_durations(entries, ["db:5432=1h"], "1m").map(job => job.duration / 60) == [60, 1]
+}
+
 test "no duration is guessed" {
   expect problems(["backup=1h"], none) == [
     "etc/tab:4: no duration: give --duration etc/tab:4=LENGTH or --default-duration, or put \"# duration: LENGTH\" on the line above",
@@ -73,7 +86,7 @@ test "a FILE:LINE sets the one job that it can mean, or else is refused" (
   settings: List<Text> = ["{named.path}:{line}=5m"]
   if places.size == 1 {
     set = with_durations(entries, settings, "1m").filter(job => not job.has_default_duration)
-    expect set.map(job => job.entry.place) == places
+    expect set.map(job => job.entry.place()) == places
   } else {
     expect with_durations(entries, settings, "1m") fails Refusal { .. }
   }

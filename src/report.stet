@@ -31,7 +31,7 @@ fn jobs_section(jobs: [Job], run_counts: [Int]) -> Text {
   for index, job in jobs {
     count = run_counts[index].with_commas()
     rows.push([
-      job.entry.place,
+      job.entry.place(),
       count,
       duration_text(job),
       job.entry.fields,
@@ -60,7 +60,7 @@ fn change_heading(change: Change) -> Text {
 }
 
 fn job_lines(jobs: [Job], indent: Int) -> Text {
-  columns(jobs.map(job => [job.entry.place, job.entry.fields, command_text(job.entry)]), indent)
+  columns(jobs.map(job => [job.entry.place(), job.entry.fields, command_text(job.entry)]), indent)
 }
 
 fn day_reason(job: Job, reading: Reading) -> Text {
@@ -127,7 +127,7 @@ fn run_row(inquiry: Inquiry, run: Run) -> List<Text> {
     reason.add(if run.start == first { "; repeated, 1st run" } else { "; repeated, 2nd run" })
   }
 
-  [job.entry.place, run_times(inquiry.clock, run), reason]
+  [job.entry.place(), run_times(inquiry.clock, run), reason]
 }
 
 fn overlap_part(inquiry: Inquiry, overlap: Overlap) -> Text {
@@ -142,9 +142,9 @@ fn collision_heading(inquiry: Inquiry, collision: Collision) -> Text {
   second = inquiry.jobs[collision.second_job]
   is_own = collision.first_job == collision.second_job
   var summary = if is_own {
-    "{first.entry.place} runs into its own later start"
+    "{first.entry.place()} runs into its own later start"
   } else {
-    "{first.entry.place} and {second.entry.place} overlap"
+    "{first.entry.place()} and {second.entry.place()} overlap"
   }
 
   longest = lengths.format(collision.longest)
