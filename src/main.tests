@@ -136,6 +136,20 @@ test "a duration that's parted from its job stops the report, even with a defaul
   })
 }
 
+test "a duration comment with more around it doesn't leave its job with the default"
+    with scenarios {
+  backup = each(
+    "0 0 * * * backup # duration: 2h # ticket 12",
+    "0 0 * * * backup # duration: 120",
+    "### duration: 2h ###\n0 0 * * * backup",
+    "# duration 2h (usually)\n0 0 * * * backup",
+  )
+  with_crontabs(() => {
+    expect run_command("- {plain_day} --default-duration 5m", input: "{backup}\n0 1 * * * billing")
+      == refused(["stdin:1: write \"# duration: LENGTH\" on a line of its own, above the job"])
+  })
+}
+
 test "a duration for one line doesn't shorten another job and hide its overlap" with scenarios {
   (other_file, command) = each(("old/db", "dump"), ("web", "dump --host db:2345"))
   with_crontabs(() => {
