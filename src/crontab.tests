@@ -59,6 +59,21 @@ test "a duration comment in another form is refused, but prose and commands aren
   ) == []
 }
 
+// A no-break space is easily typed after a #, and looks like any other.
+test "however a comment gives a duration, its job gets it or the line is refused" {
+  before = each("", "# nightly ", "0 1 * * * a ", "0 1 * * * a;")
+  opening = each("#", "### ", "#\u{a0}")
+  label = each("duration: ", "Duration ", "DURATION=", "duration\u{a0}- ")
+  length = each("2h", "120")
+  after = each("", " (usually)", " # see #12")
+  entries = parse("tab", "{before}{opening}{label}{length}{after}\n0 4 * * * b") catch refusal {
+    expect refusal.messages.size == 1 and refusal.messages[0].contains("duration")
+    return
+  }
+
+  expect entries.map(entry => entry.noted_duration) == [some(7200)]
+}
+
 test "a variable that moves a job's start is refused, wherever and however it's set" {
   name = each("CRON_TZ", "RANDOM_DELAY")
   line = each("{name}=30", "\t{name} = \"30\"", "{name}=")
