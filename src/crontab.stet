@@ -1,4 +1,5 @@
 // Reads the jobs out of a crontab file.
+import unicode
 import ./lengths { Length }
 import ./refusal { Refusal }
 import ./schedule { Schedule }
@@ -19,7 +20,8 @@ pub fn Entry.place(self) -> Text { "{@file_name}:{@line_number}" }
 const timing_variables: List<Text> = ["CRON_TZ", "RANDOM_DELAY"]
 
 const blanks = ascii_set(" \t")
-const separators = ascii_set(" \t:=")
+const word_ends = ascii_set(" \t;&")
+const separators = ascii_set("=-~")
 const name_characters = ascii_set_where(c => c is 'a'..='z' | 'A'..='Z' | '0'..='9' | '_')
 
 type BadLine { message: Text }
@@ -42,19 +44,33 @@ fn is_job_line(untrimmed: Str) -> Bool {
 fn noted_length(line: Str) -> Str? {
   comment = try line.trim().strip_prefix("#")
   (label, value) = comment.cut(':')
-  if label.trim().equals_no_case_ascii("duration") { (try value).trim() } else { none }
+  if not unicode.trim(label).equals_no_case_ascii("duration") { return none }
+  unicode.trim(try value)
 }
 
-// Whether a line ends in a comment that plainly gives a duration, but not in the form that's read:
+// Whether a comment starts with "duration" and then a colon or a number. The length needn't be
+// valid, since a mistake in it doesn't make the comment prose.
+fn gives_duration(comment: Str) -> Bool {
+  text = unicode.trim(comment)
+  label = text.first_bytes("duration".size)
+  rest = unicode.trim(text[label.size..])
+  value = unicode.trim(rest.trim_chars(separators))
+  label.equals_no_case_ascii("duration")
+    and (rest.starts_with(":") or (value.get(0) is some(byte) and byte.is_digit()))
+}
+
+// Whether any comment on a line plainly gives a duration, but not in the form that's read:
 // `# duration 2h`, `# duration=2h`, or `# duration: 2h` after a command.
 fn has_miswritten_duration(line: Str) -> Bool {
-  (before, some(comment)) = line.cut_last('#') else return false
-  if before.bytes.last() is some(byte) and not blanks.has(byte) and byte != '#' { return false }
-  text = comment.trim()
-  label = text.first_bytes("duration".size)
-  label.equals_no_case_ascii("duration")
-    and lengths.parse(text[label.size..].trim_chars(separators)) is not none
-    and noted_length(line) is none
+  if noted_length(line) is not none { return false }
+  parts = line.split('#').list()
+  for index in 1..parts.size {
+    // A # in the middle of a word, as in a URL, doesn't start a comment.
+    if parts[index - 1].bytes.last() is some(byte) and not word_ends.has(byte) { continue }
+    if gives_duration(parts[index]) { return true }
+  }
+
+  false
 }
 
 fn parse_duration_comment(line: Str) -> Length? {

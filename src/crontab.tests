@@ -53,6 +53,9 @@ test "a duration comment in another form is refused, but prose and commands aren
     each(
       "# duration varies",
       "# duration",
+      "# durations of 2h are normal",
+      "# DURATION_LIMIT=30",
+      "# 0 1 * * * record --duration 30",
       "0 1 * * * curl a/#duration=2h",
       "0 1 * * * a duration=2h",
     )
