@@ -160,6 +160,14 @@ test "a duration for one line doesn't shorten another job and hide its overlap" 
   })
 }
 
+test "a line that starts with seconds isn't taken for a monthly job" with scenarios {
+  crontab_text = "0 0 2 * * * backup\n0 2 * * * billing\n"
+  with_crontabs(() => {
+    expect run_command("- {plain_day} --default-duration 5m", input: crontab_text)
+      == refused(["stdin:1: a sixth time field isn't supported: leave out seconds and years"])
+  })
+}
+
 test "a zone's change counts even if it's on the next date in UTC" with scenarios {
   with_crontabs(() => {
     ran = run_command(
