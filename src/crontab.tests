@@ -29,6 +29,17 @@ test "every line that can't be read is reported" {
   ]
 }
 
+test "a time field is never taken for the start of a command" {
+  sixth = each("*", "?", "0", "2027", "1-5", "1,3", "*/2", "2027-2031/2")
+  rest = each("", " run", "\t* run", " root run")
+  expect problems("0 0 2 * * {sixth}{rest}").size == 1
+}
+
+test "a command may start like a time field" {
+  command = each("7z a all", "2>/dev/null run", "/1/2", "*/run.sh", "-n run", "4store run")
+  expect summary("0 0 2 * * {command}") == ["tab:1|0 0 2 * *|{command}"]
+}
+
 test "a duration comment applies only to the line just below it" {
   text = "#Duration: 45m\n0 1 * * * a\n0 2 * * * b\n# 0 3 * * * off\n0 4 * * * c"
   expect parse("tab", text).map(entry => entry.noted_duration) == [some(2700), none, none]
