@@ -27,6 +27,8 @@
 - Variables such as `MAILTO=` are passed over. `CRON_TZ` and `RANDOM_DELAY` are refused, since they
   move a job's start.
 - A step has to follow `*` or a range, so `5/15` is refused, and so is a range that wraps, as `22-2`.
+- A command whose first word is written like a time field, such as `*`, `?`, `1-5` or `2027`, is
+  refused as a sixth field.
 - A file that's given twice is refused.
 - A `--duration` that ends up setting no job's duration is refused.
 - A FILE:LINE sets just one job, and isn't looked for in the commands if FILE names a crontab that

@@ -22,6 +22,7 @@ const timing_variables: List<Text> = ["CRON_TZ", "RANDOM_DELAY"]
 const blanks = ascii_set(" \t")
 const word_ends = ascii_set(" \t;&")
 const separators = ascii_set("=-~")
+const field_characters = ascii_set("0123456789*?,-/")
 const name_characters = ascii_set_where(c => c is 'a'..='z' | 'A'..='Z' | '0'..='9' | '_')
 
 type BadLine { message: Text }
@@ -78,6 +79,13 @@ fn parse_duration_comment(line: Str) -> Length? {
     else fail BadLine { message: "bad duration on the line above: {lengths.advice}" }
 }
 
+// Some schedulers put seconds first or a year last. Read as five fields, such a line would be given
+// the wrong times.
+fn starts_with_time_field(command: Str) -> Bool {
+  word = command[..command.find_in(blanks) else command.size]
+  word.get(0) is some('0'..='9' | '*' | '?') and word.bytes.all(byte => field_characters.has(byte))
+}
+
 // Only the line just above can give the duration, so that a job that's commented out doesn't leave
 // its duration to the next one.
 fn parse_entry(file_name: Str, line_number: Int, line: Str, line_above: Str) -> Entry {
@@ -94,6 +102,10 @@ fn parse_entry(file_name: Str, line_number: Int, line: Str, line_above: Str) -> 
   }
 
   parsed = schedule.parse(fields) catch bad { fail BadLine { message: bad.message() } }
+  if starts_with_time_field(rest) {
+    fail BadLine { message: "a sixth time field isn't supported: leave out seconds and years" }
+  }
+
   noted_duration = parse_duration_comment(line_above)
   Entry {
     file_name,
