@@ -18,6 +18,12 @@ echo '@daily backup' | "$PROGRAM" - --from 2026-03-08 --zone UTC > out 2> err ||
 [ ! -s out ]
 expect_text err 'stdin:1: nicknames'
 
+# A crontab that's given twice would seem to collide with itself.
+code=0
+"$PROGRAM" ops - --from 2026-03-08 --zone UTC < ops > out 2> err || code=$?
+[ "$code" = 2 ]
+expect_text err 'stdin was given twice'
+
 # A report that can't be written isn't taken for a success.
 if [ -w /dev/full ]; then
   code=0
