@@ -18,11 +18,22 @@ echo '@daily backup' | "$PROGRAM" - --from 2026-03-08 --zone UTC > out 2> err ||
 [ ! -s out ]
 expect_text err 'stdin:1: nicknames'
 
-# A crontab that's given twice would seem to collide with itself.
-code=0
-"$PROGRAM" ops - --from 2026-03-08 --zone UTC < ops > out 2> err || code=$?
-[ "$code" = 2 ]
-expect_text err 'stdin was given twice'
+# A crontab that's given twice, by any two routes, would seem to collide with itself. A copy is
+# another crontab.
+ln -s ops soft
+ln ops hard
+cp ops copy
+for first in ops ./ops soft hard -; do
+  for second in ops ./ops soft hard -; do
+    code=0
+    "$PROGRAM" "$first" "$second" --from 2026-03-08 --zone UTC < ops > out 2> err || code=$?
+    [ "$code" = 2 ] || { echo "'$first $second' exited with $code"; exit 1; }
+    expect_text err 'was given twice'
+  done
+
+  "$PROGRAM" "$first" copy --from 2026-03-08 --zone UTC < ops > out
+  expect_text out 'and copy:2 overlap once, for 1h.'
+done
 
 # A report that can't be written isn't taken for a success.
 if [ -w /dev/full ]; then
