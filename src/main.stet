@@ -38,27 +38,39 @@ Options is cli.Cli {
   default_duration as "--default-duration LENGTH"
 }
 
-fn is_same_input(a: cli.FileOrDash, b: cli.FileOrDash) -> Bool {
-  if a.path() is some(first) and b.path() is some(second) { return io.is_same_file(first, second) }
-  a.text() == b.text()
+// `stat` says which file it is, whatever its name. It's none if standard input isn't a file.
+data Input { bytes: List<u8>, stat: io.Stat? }
+
+fn read_input(file: cli.FileOrDash) -> Input {
+  if file.path() is some(path) {
+    return Input { bytes: io.reader(path).read_all(), stat: io.stat(path) }
+  }
+
+  redirected = io.open_stdin() else return Input { bytes: io.read_stdin(), stat: none }
+  Input { bytes: redirected.read_all(), stat: redirected.stat() }
 }
 
-fn read_crontab(file: cli.FileOrDash, earlier: [cli.FileOrDash]) -> List<Entry> {
+type Source = standard_input | file(device: Int, inode: Int)
+
+fn read_crontab(file: cli.FileOrDash, edit seen: Set<Source>) -> List<Entry> {
   name = if file.path() is none { "stdin" } else { file.text() }
-  reader = io.reader_or_stdin(file.path())
-  bytes = reader.read_all()
+  input = read_input(file)
+  var sources = List<Source>()
+  if file.path() is none { sources.push(:standard_input) }
+  if input.stat is some(stat) { sources.push(:file(stat.device, stat.inode)) }
 
   // Each of its jobs would seem to collide with its own copy.
-  if earlier.any(other => is_same_input(other, file)) { fail Refusal("{name} was given twice") }
+  if sources.any(source => seen.has(source)) { fail Refusal("{name} was given twice") }
+  seen.extend(sources)
 
   // Old crontabs have comments and commands in other encodings, which don't affect the schedule.
-  crontab.parse(name, bytes.utf8_lossy())
+  crontab.parse(name, input.bytes.utf8_lossy())
 }
 
 fn read_crontabs(files: [cli.FileOrDash]) -> List<Entry> {
-  var entries = List<Entry>(), messages = List<Text>()
-  for index, file in files {
-    entries.append(read_crontab(file, files[..index])) catch failure {
+  var entries = List<Entry>(), messages = List<Text>(), seen = Set<Source>()
+  for file in files {
+    entries.append(read_crontab(file, edit seen)) catch failure {
       match failure {
         Refusal(refusal) => messages.extend(refusal.messages)
         io.Error(error) => messages.push(error.unquoted())
