@@ -22,7 +22,7 @@ test "a field that's written out names the values that it should" (
   more: List<WrittenTerm>,
 ) {
   var texts = List<Text>(), named = Set<Int>()
-  for term in [first] + more.first_items(2) {
+  for term in [first] + more {
     count = kind.high - kind.low + 1
     low = kind.low + min(term.a % count, term.b % count)
     high = kind.low + max(term.a % count, term.b % count)
@@ -61,6 +61,24 @@ test "each field has its own range" {
   expect parse_field(kind, "{low},{high}").values == [low, high]
   expect parse_field(kind, "{high + 1}") fails BadField { mistake: :out_of_range, .. }
   expect parse_field(kind, "{low - 1}") fails BadField { .. }
+}
+
+test "every item of a long list counts" {
+  odd = List.filled_by(30, index => 2 * index + 1)
+  expect minutes(odd.reversed().map(value => "{value}").join(",")) == odd
+}
+
+test "each of the five positions is read as its own field" {
+  (position, low, high) = each((0, 0, 59), (1, 0, 23), (2, 1, 31), (3, 1, 12), (4, 0, 7))
+  var fields: List<Str> = ["*", "*", "*", "*", "*"]
+  parsed = parse(fields)
+  values =
+    [parsed.minutes, parsed.hours, parsed.days, parsed.months, parsed.weekdays][position].values
+  expect values == List.filled_by(high - low + 1, index => low + index)
+
+  too_high = "{high + 1}"
+  fields[position] = too_high
+  expect parse(fields) fails BadField { mistake: :out_of_range, .. }
 }
 
 test "mistakes and extensions are refused" {
