@@ -12,8 +12,34 @@ pub fn Inquiry.first_reading(self) -> Reading { readings.midnight(@first_date) }
 // The first reading after the range.
 pub fn Inquiry.end_reading(self) -> Reading { readings.midnight(@last_date) + day_seconds }
 
+// The number of the date that the clock shows.
+spec fn day_at(clock: Clock, instant: Instant) -> Int {
+  (instant + clock.offset_at(instant)).floor_div(86_400)
+}
+
 // The range in real time.
-pub fn Inquiry.span(self) -> Span { @clock.span_of(@first_reading(), @end_reading()) }
+pub fn Inquiry.span(self) -> Span {
+  // It has every instant at which the clock shows one of the dates.
+  claim every instant: Instant {
+    if @first_date.day_number() <= day_at(@clock, instant) <= @last_date.day_number() {
+      result.start <= instant < result.end
+    }
+  }
+
+  // It starts just as the clock first gets to the first date, and ends just as the clock leaves the
+  // last date for good.
+  claim day_at(@clock, result.start) >= @first_date.day_number()
+  claim every last: Instant {
+    last + 1 != result.end or day_at(@clock, last) <= @last_date.day_number()
+  }
+
+  claim every instant: Instant {
+    (instant >= result.start or day_at(@clock, instant) < @first_date.day_number())
+      and (instant < result.end or day_at(@clock, instant) > @last_date.day_number())
+  }
+
+  @clock.span_of(@first_reading(), @end_reading())
+}
 
 // The changes that skip or repeat some of the range.
 pub fn Inquiry.changes(self) -> List<Change> {
