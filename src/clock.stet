@@ -47,6 +47,10 @@ pub fn Clock.last_offset(self) -> Offset { @offset_after(@changes.size) }
 
 // Returns false, and adds nothing, unless the change comes well after the last one.
 pub fn Clock.add_change(edit self, at: Instant, after: Offset) -> Bool {
+  spec added = Change { at, before: (old @last_offset()), after }
+  claim result == every earlier in old @changes { is_well_before(earlier, added) }
+  claim @changes == if result { old @changes + [added] } else { old @changes }
+
   change = Change { at, before: @last_offset(), after }
   if @changes.last() is some(last) and (at <= last.at or change.low() < last.high()) {
     return false

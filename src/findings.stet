@@ -1,7 +1,7 @@
 // Goes through an inquiry's runs, and keeps what the report needs.
 import ./clock { Change, Instant, Reading, Span }
 import ./inquiry { Inquiry }
-import ./overlaps { Overlap, Sweep, overlapping, shared_seconds }
+import ./overlaps { Overlap, Sweep, needs_clock_change, overlapping, shared_seconds }
 import ./runs { Expansion, Run, is_in_order, is_wanted, names_reading }
 
 // The times in the range at which one job was due, and which one change skipped or repeated.
@@ -37,10 +37,13 @@ spec fn is_between(collision: Collision, pair: (Run, Run)) -> Bool {
     and collision.second_job == max(pair.0.job, pair.1.job)
 }
 
-// Whether it has the number of overlaps between its jobs, and the length of the longest.
+// Whether it has the number of overlaps between its jobs, how many of those the clock caused, and
+// the length of the longest.
 spec fn summarizes(collision: Collision, pairs: [(Run, Run)]) -> Bool {
   collision.ordinary_count + collision.due_to_clock_count
       == pairs.count(pair => is_between(collision, pair))
+    and collision.due_to_clock_count
+      == pairs.count(pair => is_between(collision, pair) and needs_clock_change(pair))
     and (every pair in pairs {
       not is_between(collision, pair) or shared_seconds(pair) <= collision.longest
     })

@@ -20,13 +20,15 @@ pub fn Overlap.length(self) -> Int {
 }
 
 // Whether the same two crontab times wouldn't have overlapped on a clock that never changed.
+pub spec fn needs_clock_change(pair: (Run, Run)) -> Bool {
+  (a, b) = pair
+  steady_end = min(a.end + a.offset, b.end + b.offset)
+  steady_end <= max(a.start + a.offset, b.start + b.offset)
+    or (a.job == b.job and a.start + a.offset == b.start + b.offset)
+}
+
 pub fn Overlap.is_due_to_clock(self) -> Bool {
-  spec earlier_due = @earlier.start + @earlier.offset
-  spec later_due = @later.start + @later.offset
-  spec steady_end = min(@earlier.end + @earlier.offset, @later.end + @later.offset)
-  claim result
-    == (steady_end <= max(earlier_due, later_due)
-      or (@earlier.job == @later.job and earlier_due == later_due))
+  claim result == needs_clock_change((@earlier, @later))
 
   // Two different runs that start under the same offset are never blamed on the clock.
   claim if @earlier.offset == @later.offset
