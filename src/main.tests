@@ -55,6 +55,34 @@ test "why the backup and the billing job ran together, from a file and standard 
   })
 }
 
+test "a system crontab in Debian's style" with scenarios {
+  system_crontab = """
+    # /etc/crontab: system-wide crontab
+    SHELL=/bin/sh
+    PATH=/usr/local/sbin:/usr/local/bin:/sbin:/bin:/usr/sbin:/usr/bin
+
+    # |  |  |  |  .---- day of week (0 - 6) (Sunday=0 or 7) OR sun,mon,tue,wed,thu,fri,sat
+    # *  *  *  *  * user-name command to be executed
+    17 *\t* * *\troot\tcd / && run-parts --report /etc/cron.hourly
+    # duration: 30m
+    25 6\t* * *\troot\ttest -x /usr/sbin/anacron || ( cd / && run-parts --report /etc/cron.daily )
+    47 6\t* * 7\troot\ttest -x /usr/sbin/anacron || ( cd / && run-parts --report /etc/cron.weekly )
+    52 6\t1 * *\troot\ttest -x /usr/sbin/anacron || ( cd / && run-parts --report /etc/cron.monthly )
+    09,39 0-5/2 * * * root sessionclean >/dev/null 2>&1  # see #12
+    """
+  durations = "--duration weekly=10m --duration crontab:11=1h --default-duration 1m"
+  with_crontabs(() => {
+    write_file("etc/crontab", system_crontab)
+    ran = run_command("etc/crontab {plain_day} {durations}")
+    expect ran.stdout.lines().filter(line => line.contains(" overlap ")) == [
+      "  etc/crontab:9 and etc/crontab:10 overlap once, for 8m.",
+      "  etc/crontab:10 and etc/crontab:11 overlap once, for 5m.",
+      "  etc/crontab:9 and etc/crontab:11 overlap once, for 3m.",
+      "  etc/crontab:7 and etc/crontab:11 overlap once, for 1m.",
+    ]
+  })
+}
+
 test "problems in all the files are reported together, with no report" with scenarios {
   with_crontabs(() => {
     write_file("bad", "0 2 * *\n")
