@@ -9,6 +9,16 @@
   with a message that asks for numbers. We do accept 7 for Sunday.
 - **Should a `# duration:` comment above a job that's commented out be allowed?** We refuse it, like
   any other that sets nothing, because the live line below is often the same job at a new time.
+- **Should `TZ=` in a crontab be refused, like `CRON_TZ`?** We pass over it, because the usual Linux
+  crons only hand it to the command. Where a cron does schedule by it, the report's times are wrong.
+- **Should a crontab with no jobs be pointed out?** We only say so if none of the files has a job.
+  So if `crontab -l` fails in `crontab -l | cronclash ops -`, the report just covers ops.
+- **Should a comment such as `# takes 2h` or `# expected duration: 2h` be refused?** We treat it as
+  prose. Its job can then get `--default-duration`, which the report marks as "(default)".
+- **Should a weekday's name after the fifth field be refused?** `0 0 2 * * MON run` has six fields
+  to some schedulers. We read five and the command `MON run`, since that could be a user or program.
+- **Should the report give the tz database's version?** It doesn't. If a country changes its rules
+  after the program is built, `--zone` uses the old ones without a warning.
 
 ## Rules that must always hold
 1. A job runs at the times that its line names, and at no others. If both day fields are

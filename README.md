@@ -40,16 +40,16 @@ ASSUMPTIONS
 
 ## What to give it
 **Crontabs.** Name any number of files, or `-` for standard input, as after `crontab -l |`. The five
-fields take numbers, `*`, lists, ranges and steps. Names (`mon`), nicknames (`@daily`) and other
-extensions are refused, with their line numbers. In /etc/crontab, the user's name is just shown as
-the start of the command.
+fields take numbers, `*`, lists, ranges and steps. Names (`mon`), nicknames (`@daily`), a sixth
+field for seconds or years, and other extensions are refused, with their line numbers. Any other
+word after the fifth field starts the command, including the user's name in /etc/crontab.
 
 **Dates.** `--from` and `--to` are local dates, and both are included. Leave out `--to` for one day.
 A run that began earlier counts if it's still going.
 
 **Durations,** such as `90s`, `45m` or `1h30m`. Each job takes the first of these that it has:
-1. `--duration JOB=LENGTH`, where JOB is FILE:LINE or any part of the command. If several match, the
-   last one wins.
+1. `--duration JOB=LENGTH`, where JOB is one job's FILE:LINE, or text that picks every job with it in
+   its command. If several options match a job, the last one wins.
 2. A comment such as `# duration: 45m` on the line just above it. One anywhere else is refused.
 3. `--default-duration LENGTH`.
 
@@ -70,7 +70,8 @@ It exits with 0 after any report, with 2 if it refuses its input, and with 3 if 
 
 ## How it's checked
 These parts are proved, for every input on which they return:
-- Once a field's text is parsed, it holds exactly the values that its lists, ranges and steps name.
+- A list of numbers, ranges and steps is expanded into exactly the values that it names. Reading
+  that list from the line is only tested.
 - A job is due on exactly the days that the day rule gives, and the record of which day fields
   matched is right. On those days it's due at exactly its hours and minutes.
 - A local time is found at all the real instants when the clock shows it, and no others. So it's
@@ -83,7 +84,8 @@ These parts are proved, for every input on which they return:
   others are. Each overlap's length is right, as is each pair's longest, and the pairs are in order
   with the longest first.
 - An overlap is judged to be "only because the clock changed" exactly when the same two crontab
-  times wouldn't have overlapped on a steady clock, or a repeated run meets itself.
+  times wouldn't have overlapped on a steady clock, or a repeated run meets itself. Each pair's
+  count of those is right.
 - Each change that skips or repeats some of the dates is found, with exactly the times in the range
   at which each job was due in it.
 - A zone's clock has the tz database's offset at every second of the period that it's built for. The
@@ -94,8 +96,8 @@ These parts are proved, for every input on which they return:
 The proofs start after the input is read, and stop before anything is worded. The rest is only
 tested: reading crontabs, dates and options, refusing what can't be read, choosing durations,
 building a clock from `--offset` and `--change`, choosing which entries a summary lists, counting
-those that it blames on the clock or leaves out, listing a skipped or repeated time just once, and
-all that's printed, including the day field that matched, the times, and "1st run" or "2nd run".
+those that it leaves out, listing a skipped or repeated time just once, and all that's printed,
+including the day field that matched, the times, and "1st run" or "2nd run".
 
 Every line of the printed report, apart from its spacing, is compared on generated crontabs with a
 model that watches the clock tick minute by minute. The model has three jobs, one or two days, up to
