@@ -44,9 +44,9 @@
 - A FILE:LINE sets just one job, and isn't looked for in the commands if FILE names a crontab that
   has jobs. It may leave out the file's folders, but a file that was given by that very name comes
   first, and it's refused if it could still mean two jobs.
-- A comment that starts with "duration" and then a colon or a number is either read or refused,
-  whatever follows. So `# duration 2h`, `# duration=120`, `## duration: 2h` and one after a command
-  are refused. Any other wording is just a comment.
+- A comment that starts with "duration" and then a colon, a length or a number is either read or
+  refused, whatever follows. So `# duration 2h`, `# duration=120`, `## duration: 2h` and one after a
+  command are refused. Any other wording is just a comment.
 - A duration is a whole number of seconds above 0, and `1d` is 24 real hours.
 - A `--change` is refused if it leaves the offset as it was, or touches local time that another
   change skips or repeats.

@@ -21,7 +21,7 @@ const timing_variables: List<Text> = ["CRON_TZ", "RANDOM_DELAY"]
 
 const blanks = ascii_set(" \t")
 const word_ends = ascii_set(" \t;&")
-const separators = ascii_set("=-~")
+const separators = ascii_set(" \t:=-~")
 const field_characters = ascii_set("0123456789*?,-/")
 const name_characters = ascii_set_where(c => c is 'a'..='z' | 'A'..='Z' | '0'..='9' | '_')
 
@@ -49,15 +49,16 @@ fn noted_length(line: Str) -> Str? {
   unicode.trim(try value)
 }
 
-// Whether a comment starts with "duration" and then a colon or a number. The length needn't be
-// valid, since a mistake in it doesn't make the comment prose.
+// Whether a comment starts with "duration" and then a colon, a length or a number. A number needs
+// no unit, since a mistake in the length doesn't make the comment prose.
 fn gives_duration(comment: Str) -> Bool {
   text = unicode.trim(comment)
   label = text.first_bytes("duration".size)
   rest = unicode.trim(text[label.size..])
   value = unicode.trim(rest.trim_chars(separators))
-  label.equals_no_case_ascii("duration")
-    and (rest.starts_with(":") or (value.get(0) is some(byte) and byte.is_digit()))
+  word = value.words().first() else ""
+  is_length = word.get(0) is some('0'..='9') or lengths.parse(word) is not none
+  label.equals_no_case_ascii("duration") and (rest.starts_with(":") or is_length)
 }
 
 // Whether any comment on a line plainly gives a duration, but not in the form that's read:

@@ -77,8 +77,8 @@ test "a duration comment in another form is refused, but prose and commands aren
 test "however a comment gives a duration, its job gets it or the line is refused" {
   before = each("", "# nightly ", "0 1 * * * a ", "0 1 * * * a;")
   opening = each("#", "### ", "#\u{a0}")
-  label = each("duration: ", "Duration ", "DURATION=", "duration\u{a0}- ")
-  length = each("2h", "120")
+  label = each("duration: ", "Duration ", "DURATION=", "duration =: ", "duration\u{a0}- ")
+  length = each("2h", "120", "+2h", "PT2H")
   after = each("", " (usually)", " # see #12")
   entries = parse("tab", "{before}{opening}{label}{length}{after}\n0 4 * * * b") catch refusal {
     expect refusal.messages.size == 1 and refusal.messages[0].contains("duration")
