@@ -233,6 +233,63 @@ test "the earliest run that's still going is known to be a repeat" with scenario
   })
 }
 
+const march_tenth = "--from 2026-03-10 --zone UTC"
+const nightly = "# duration: 1h\n0 2 * * * backup\n"
+const nightly_table = """
+    line   runs  takes  schedule   command
+    ops:2  1     1h     0 2 * * *  backup
+
+  """
+
+// The whole report on that date, with no overlaps and these lines under JOBS.
+fn quiet_report(jobs_lines: Str) -> CommandResult {
+  stdout = """
+    Cron runs on Tue 2026-03-10, local time (starting at UTC+00:00)
+
+    JOBS
+    {jobs_lines}
+    OVERLAPS
+      None in this range.
+
+    CLOCK CHANGES
+      None in this range.
+
+    ASSUMPTIONS
+      Real schedulers vary around clock changes. This report assumes one that follows the clock:
+      a run in time that's jumped over is skipped, and a run in time that occurs twice runs twice.
+      Yours may instead run a skipped job just after the jump, or run a repeated job only once.
+      Each run starts on time, even if the last is still going, and takes its duration in real time.
+
+    """
+  CommandResult { stdout }
+}
+
+test "a failed crontab -l isn't taken for an all-clear" with scenarios {
+  with_crontabs(() => {
+    write_file("ops", nightly)
+    expect run_command("ops - {march_tenth}", input: "")
+      == quiet_report("{nightly_table}  stdin has no jobs.\n")
+  })
+}
+
+test "files with no jobs are named in the order given, whatever the limit" with scenarios {
+  with_crontabs(() => {
+    write_file("ops", nightly)
+    write_file("cron.d/retired", "MAILTO=root\n# 30 2 * * * old-billing\n")
+    write_file("cron.d/blank", "")
+    expect run_command("cron.d/retired ops cron.d/blank {march_tenth} --limit 0")
+      == quiet_report("{nightly_table}  cron.d/retired has no jobs.\n  cron.d/blank has no jobs.\n")
+  })
+}
+
+test "if no input has a job, each is still named" with scenarios {
+  with_crontabs(() => {
+    write_file("blank", "\n")
+    expect run_command("blank - {march_tenth}", input: "# nothing yet\n")
+      == quiet_report("  None.\n  blank has no jobs.\n  stdin has no jobs.\n")
+  })
+}
+
 fn expect_model_report(world: World, limit: Int) {
   dates =
     "--from {model.date_text(world.first_minute())} --to {model.date_text(world.last_minute())}"
