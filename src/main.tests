@@ -290,13 +290,73 @@ test "if no input has a job, each is still named" with scenarios {
   })
 }
 
+// `shown` is the name that the report gives it.
+table InputFile | argument: Str           | shown: Str {
+  piped         | "-"                     | "stdin"
+  plain         | "tab"                   | "tab"
+  in_folder     | "cron.d/tab"            | "cron.d/tab"
+  spaced        | "./old  tab"            | "./old  tab"
+  hostile       | "a\u{1b}[2J\n\u{202e}b" | "a\u{fffd}[2J\u{fffd}\u{fffd}b"
+}
+
+table InputLine | text: Str          | is_job: Bool {
+  hourly        | "0 * * * * sync"   | true
+  never_due     | "0 0 31 2 * never" | true
+  commented_out | "# 0 2 * * * off"  | false
+  blank         | " "                | false
+  variable      | "MAILTO=root"      | false
+}
+
+type Inputs = Map<InputFile, List<InputLine>> where it.size > 0
+type Limit = Int where 0 <= it <= 6
+
+// The report on those inputs, as its lines.
+fn report_on(inputs: Inputs, limit: Limit) -> List<Text> {
+  var piped = "", lines = List<Text>()
+  with_crontabs(() => {
+    for file, contents in inputs {
+      text = contents.map(line => line.text).join("\n")
+      if file is :piped { piped = text } else { write_file(file.argument, text) }
+    }
+
+    names = inputs.keys().map(file => "'{file.argument}'").join(" ")
+    ran = run_command("{names} {march_tenth} --default-duration 1m --limit {limit}", input: piped)
+    expect ran.exit_code == 0 and ran.stderr == ""
+    for line in ran.stdout.lines() { lines.push(line) }
+  })
+
+  lines
+}
+
+test "every crontab shows up under JOBS, by its jobs or as having none" (
+  inputs: Inputs,
+  limit: Limit,
+) with scenarios {
+  var places = List<Text>(), notes = List<Text>()
+  for file, contents in inputs {
+    for index, line in contents {
+      if line.is_job { places.push("{file.shown}:{index + 1}") }
+    }
+
+    if not contents.any(line => line.is_job) { notes.push("  {file.shown} has no jobs.") }
+  }
+
+  // Below the title is the table's heading, or else "None.".
+  sections = report_on(inputs, limit).split_where(line => line.is_empty()).list()
+  rows = sections[1][2..]
+  for index, place in places { expect rows[index].starts_with("  {place} ") }
+  expect rows[places.size..] == notes
+}
+
 fn expect_model_report(world: World, limit: Int) {
   dates =
     "--from {model.date_text(world.first_minute())} --to {model.date_text(world.last_minute())}"
   changes = world.change_texts().map(text => "--change {text}").join(" ")
   clock_arguments = "--offset {model.offset_text(world.clock.offset)} {changes}"
   with_crontabs(() => {
-    ran = run_command("- {dates} {clock_arguments} --limit {limit}", input: world.crontab())
+    write_file("placeholder", "")
+    files = if world.has_placeholder { "placeholder -" } else { "-" }
+    ran = run_command("{files} {dates} {clock_arguments} --limit {limit}", input: world.crontab())
     expect ran.exit_code == 0 and ran.stderr == ""
     printed = ran.stdout.lines()
       .filter(line => not line.is_empty())
@@ -304,8 +364,6 @@ fn expect_model_report(world: World, limit: Int) {
     expect printed == model_report.expected_lines(world, limit)
   })
 }
-
-type Limit = Int where 0 <= it <= 6
 
 test "every line of the report is the model's" (world: World, limit: Limit) with scenarios {
   expect_model_report(world, limit)

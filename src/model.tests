@@ -115,7 +115,13 @@ pub table ModelClock  | offset: Int | changes: List<(Int, Int)> {
   every_night         | -570        | [(-1320, 60), (180, -60), (1440 + 180, -120), (sunday + 1380, 90)]
 }
 
-pub data World { jobs: [ModelJob; 3], clock: ModelClock, first_day: u8, more_days: u8 }
+pub data World {
+  jobs: [ModelJob; 3],
+  clock: ModelClock,
+  first_day: u8,
+  more_days: u8,
+  has_placeholder: Bool = false,  // Whether an empty file is named before the crontab.
+}
   where 1 <= first_day <= 3, more_days <= 1
 
 // How many minutes the clock has been moved by `tick`.

@@ -209,6 +209,7 @@ pub fn expected_lines(world: World, limit: Int) -> List<Text> {
     lines.push("{place(index)} {watched.run_counts[index]} {takes} {job.fields()} job{index}")
   }
 
+  if world.has_placeholder { lines.push("placeholder has no jobs.") }
   lines.push("OVERLAPS")
   lines.append(overlap_lines(world, watched.overlaps, limit))
   lines.push("CLOCK CHANGES")
