@@ -11,8 +11,6 @@
   any other that sets nothing, because the live line below is often the same job at a new time.
 - **Should `TZ=` in a crontab be refused, like `CRON_TZ`?** We pass over it, because the usual Linux
   crons only hand it to the command. Where a cron does schedule by it, the report's times are wrong.
-- **Should a crontab with no jobs be pointed out?** We only say so if none of the files has a job.
-  So if `crontab -l` fails in `crontab -l | cronclash ops -`, the report just covers ops.
 - **Should a comment such as `# takes 2h` or `# expected duration: 2h` be refused?** We treat it as
   prose. Its job can then get `--default-duration`, which the report marks as "(default)".
 - **Should a weekday's name after the fifth field be refused?** `0 0 2 * * MON run` has six fields
@@ -32,6 +30,7 @@
 5. I never get an all-clear because something was left out or guessed. A line that can't be read, a
    job with no duration, a duration that sets nothing or an unknown clock stops the report.
 6. The report states what it assumes about clock changes, and how many entries a summary leaves out.
+7. Every crontab that I name shows up in the report, either by its jobs or as having none.
 
 ## Other rules
 - Variables such as `MAILTO=` are passed over. `CRON_TZ` and `RANDOM_DELAY` are refused, since they

@@ -66,6 +66,9 @@ three overlaps, and also the first three that happened only because the clock ch
 repeated runs are listed three to a job for each change. `--limit N` changes the three, and `--all`
 lists everything, which is held in memory until it's printed. To look at one day, narrow the dates.
 
+An input with no jobs, such as a placeholder or a `crontab -l` that failed, is named at the end of
+JOBS, as in "stdin has no jobs." A job that doesn't run in the range still counts as a job.
+
 It exits with 0 after any report, with 2 if it refuses its input, and with 3 if output was lost.
 
 ## How it's checked

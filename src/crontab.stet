@@ -16,6 +16,9 @@ pub data Entry {
 
 pub fn Entry.place(self) -> Text { "{@file_name}:{@line_number}" }
 
+// One input. `name` is what comes before the colon in its entries' places.
+pub data Crontab { name: Text, entries: List<Entry> }
+
 // These variables move a job's start, so a report that passed over them would be wrong.
 const timing_variables: List<Text> = ["CRON_TZ", "RANDOM_DELAY"]
 
@@ -118,7 +121,7 @@ fn parse_entry(file_name: Str, line_number: Int, line: Str, line_above: Str) -> 
   }
 }
 
-pub fn parse(file_name: Str, text: Str) -> List<Entry> {
+pub fn parse(file_name: Str, text: Str) -> Crontab {
   var entries = List<Entry>(), messages = List<Text>()
   lines = text.lines()
   for index, untrimmed in lines {
@@ -140,5 +143,5 @@ pub fn parse(file_name: Str, text: Str) -> List<Entry> {
   }
 
   if not messages.is_empty() { fail Refusal { messages } }
-  entries
+  Crontab { name: file_name, entries }
 }

@@ -1,5 +1,5 @@
 fn summary(text: Str) -> List<Text> {
-  parse("tab", text).map(entry => "{entry.place()}|{entry.fields}|{entry.command}")
+  parse("tab", text).entries.map(entry => "{entry.place()}|{entry.fields}|{entry.command}")
 }
 
 fn problems(text: Str) -> List<Text> {
@@ -42,7 +42,7 @@ test "a command may start like a time field" {
 
 test "a duration comment applies only to the line just below it" {
   text = "#Duration: 45m\n0 1 * * * a\n0 2 * * * b\n# 0 3 * * * off\n0 4 * * * c"
-  expect parse("tab", text).map(entry => entry.noted_duration) == [some(2700), none, none]
+  expect parse("tab", text).entries.map(entry => entry.noted_duration) == [some(2700), none, none]
   expect problems("# duration: long\n0 1 * * * a")
     == ["tab:2: bad duration on the line above: {lengths.advice}"]
 }
@@ -80,12 +80,12 @@ test "however a comment gives a duration, its job gets it or the line is refused
   label = each("duration: ", "Duration ", "DURATION=", "duration =: ", "duration\u{a0}- ")
   length = each("2h", "120", "+2h", "PT2H")
   after = each("", " (usually)", " # see #12")
-  entries = parse("tab", "{before}{opening}{label}{length}{after}\n0 4 * * * b") catch refusal {
+  tab = parse("tab", "{before}{opening}{label}{length}{after}\n0 4 * * * b") catch refusal {
     expect refusal.messages.size == 1 and refusal.messages[0].contains("duration")
     return
   }
 
-  expect entries.map(entry => entry.noted_duration) == [some(7200)]
+  expect tab.entries.map(entry => entry.noted_duration) == [some(7200)]
 }
 
 test "a variable that moves a job's start is refused, wherever and however it's set" {
@@ -123,6 +123,6 @@ test "in every order of four lines, no job or duration is dropped without a word
   text = lines.map(line => line.text).join("\n")
   expect problems(text).map(message => "{message.cut_text(": ").0}") == refused
   if refused.is_empty() {
-    expect parse("tab", text).map(entry => (entry.place(), entry.noted_duration)) == kept
+    expect parse("tab", text).entries.map(entry => (entry.place(), entry.noted_duration)) == kept
   }
 }

@@ -8,7 +8,7 @@ import ./report
 fn report_on(date: Date, timed: List<Job>, zone_name: Text, needed: Span) -> Text {
   clock = clock_options.choose(zone_name, none, [], needed)
   asked = Inquiry { jobs: timed, clock, first_date: date, last_date: date }
-  report.write(asked, findings.gather(asked, 100), 100)
+  report.write(asked, [], findings.gather(asked, 100), 100)
 }
 
 test "near a zone's changes, the report is the same as with years more of its history" {
@@ -22,8 +22,11 @@ test "near a zone's changes, the report is the same as with years more of its hi
     ("America/Sitka", 1867),        // It repeats a day, and its offsets have seconds.
   )
   crontab_text = "0 0 * * * long\n# duration: 1h\n30 0,2,23 * * * short"
-  timed =
-    jobs.with_durations(crontab.parse("tab", crontab_text), ["long={each("1h", "100h")}"], none)
+  timed = jobs.with_durations(
+    crontab.parse("tab", crontab_text).entries,
+    ["long={each("1h", "100h")}"],
+    none,
+  )
   new_year = readings.midnight(Date { year, month: 1, day: 1 })
   history = Span { start: new_year - 1000 * day_seconds, end: new_year + 1000 * day_seconds }
   rules = tzdata.load(zone_name) else panic("no such zone")

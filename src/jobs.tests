@@ -2,7 +2,8 @@ const sample =
   "# duration: 2h\n0 1 * * * backup\n0 2 * * * backup --verify=all\n0 3 * * * billing\n"
 
 fn minutes(settings: List<Text>, default: Text? = "1m") -> List<Int> {
-  with_durations(crontab.parse("etc/tab", sample), settings, default).map(job => job.duration / 60)
+  with_durations(crontab.parse("etc/tab", sample).entries, settings, default)
+    .map(job => job.duration / 60)
 }
 
 fn problems(settings: List<Text>, default: Text? = "1m") -> List<Text> {
@@ -22,14 +23,14 @@ test "a line is selected with or without its folder" {
 
 test "a line with no job is refused, and so is one that could be in either of two files" {
   expect problems(["tab:1=5m"]) == ["--duration tab:1=5m: there's no job on that line"]
-  entries = crontab.parse("a/tab", sample) + crontab.parse("b/tab", sample)
+  entries = crontab.parse("a/tab", sample).entries + crontab.parse("b/tab", sample).entries
   expect with_durations(entries, ["tab:2=5m"], "1m") fails Refusal {
     messages: ["--duration tab:2: this could be a/tab:2 or b/tab:2: give the file's folders too"],
   }
 }
 
 test "an address is part of a command, unless its host is the name of a crontab" {
-  entries = crontab.parse("tab", "0 0 * * * dump db:5432\n0 0 * * * other")
+  entries = crontab.parse("tab", "0 0 * * * dump db:5432\n0 0 * * * other").entries
   expect with_durations(entries, ["db:5432=1h"], "1m").map(job => job.duration / 60) == [60, 1]
 }
 
@@ -70,7 +71,7 @@ test "a FILE:LINE sets the one job that it can mean, or else is refused" (
   command = File.all.map(file => "{file.path}:1 {file.path}:2").join(" ")
   var entries = List<Entry>()
   for file, number in job_lines {
-    entries.append(crontab.parse(file.path, "{"\n".repeat(number - 1)}0 0 * * * {command}"))
+    entries.append(crontab.parse(file.path, "{"\n".repeat(number - 1)}0 0 * * * {command}").entries)
   }
 
   // The name means the file that was given by that name, or failing that, those in other folders.

@@ -4,7 +4,7 @@ import io
 import system
 import time { Date }
 import ./clock_options
-import ./crontab { Entry }
+import ./crontab { Crontab }
 import ./findings
 import ./inquiry { Inquiry }
 import ./jobs
@@ -52,7 +52,7 @@ fn read_input(file: cli.FileOrDash) -> Input {
 
 type Source = standard_input | file(device: Int, inode: Int)
 
-fn read_crontab(file: cli.FileOrDash, edit seen: Set<Source>) -> List<Entry> {
+fn read_crontab(file: cli.FileOrDash, edit seen: Set<Source>) -> Crontab {
   name = if file.path() is none { "stdin" } else { file.text() }
   input = read_input(file)
   var sources = List<Source>()
@@ -67,10 +67,10 @@ fn read_crontab(file: cli.FileOrDash, edit seen: Set<Source>) -> List<Entry> {
   crontab.parse(name, input.bytes.utf8_lossy())
 }
 
-fn read_crontabs(files: [cli.FileOrDash]) -> List<Entry> {
-  var entries = List<Entry>(), messages = List<Text>(), seen = Set<Source>()
+fn read_crontabs(files: [cli.FileOrDash]) -> List<Crontab> {
+  var crontabs = List<Crontab>(), messages = List<Text>(), seen = Set<Source>()
   for file in files {
-    entries.append(read_crontab(file, edit seen)) catch failure {
+    crontabs.push(read_crontab(file, edit seen)) catch failure {
       match failure {
         Refusal(refusal) => messages.extend(refusal.messages)
         io.Error(error) => messages.push(error.unquoted())
@@ -79,25 +79,26 @@ fn read_crontabs(files: [cli.FileOrDash]) -> List<Entry> {
   }
 
   if not messages.is_empty() { fail Refusal { messages } }
-  entries
+  crontabs
 }
 
-fn read_inquiry(options: Options) -> Inquiry {
+fn read_inquiry(options: Options) -> (Inquiry, List<Crontab>) {
   last_date = options.to else options.from
   if last_date.is_before(options.from) { fail Refusal("--to is before --from") }
-  entries = read_crontabs(options.files)
+  crontabs = read_crontabs(options.files)
+  entries = crontabs.flat_map(tab => tab.entries)
   timed = jobs.with_durations(entries, options.durations, options.default_duration)
   reach = inquiry.reach(timed, options.from, last_date)
     else fail Refusal("the dates, with the longest duration, reach the ends of the years 0 to 9999")
 
   clock = clock_options.choose(options.zone, options.offset, options.changes, reach)
-  Inquiry { jobs: timed, clock, first_date: options.from, last_date }
+  (Inquiry { jobs: timed, clock, first_date: options.from, last_date }, crontabs)
 }
 
 fn explain(options: Options) -> Text {
-  asked = read_inquiry(options)
+  (asked, crontabs) = read_inquiry(options)
   limit = if options.all { Size.largest() } else { options.limit }
-  report.write(asked, findings.gather(asked, limit), limit)
+  report.write(asked, crontabs, findings.gather(asked, limit), limit)
 }
 
 fn main() -> u8 {

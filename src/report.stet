@@ -1,7 +1,7 @@
 // Words the report.
 import unicode
 import ./clock { Change, Clock, Instant, Offset, Reading }
-import ./crontab { Entry }
+import ./crontab { Crontab, Entry }
 import ./day_reasons
 import ./findings { ChangeEffects, Collision, Disturbed, Findings }
 import ./inquiry { Inquiry }
@@ -40,6 +40,12 @@ fn jobs_section(jobs: [Job], run_counts: [Int]) -> Text {
   }
 
   "JOBS\n" + columns(rows, 2)
+}
+
+// An input with no jobs may be a command that failed, so the report mustn't seem to cover it.
+fn no_jobs_notes(crontabs: [Crontab]) -> Text {
+  empty = crontabs.filter(tab => tab.entries.is_empty())
+  columns(empty.map(tab => ["{tab.name} has no jobs."]), 2)
 }
 
 fn heading(inquiry: Inquiry) -> Text {
@@ -195,10 +201,10 @@ fn assumptions_section(jobs: [Job]) -> Text {
 }
 
 // `limit` is the most entries that any list of recurring events shows.
-pub fn write(inquiry: Inquiry, findings: Findings, limit: Size) -> Text {
+pub fn write(inquiry: Inquiry, crontabs: [Crontab], findings: Findings, limit: Size) -> Text {
   sections: List<Text> = [
     heading(inquiry),
-    jobs_section(inquiry.jobs, findings.run_counts),
+    jobs_section(inquiry.jobs, findings.run_counts) + no_jobs_notes(crontabs),
     overlaps_section(inquiry, findings.collisions),
     changes_section(inquiry, findings.changes, limit),
     assumptions_section(inquiry.jobs),

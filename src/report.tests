@@ -3,7 +3,7 @@ import ./helpers { day_in_berlin }
 
 fn section(title: Str, date: Str, crontab_text: Str, limit: Size = 3) -> Text {
   asked = day_in_berlin(date, crontab_text)
-  text = write(asked, findings.gather(asked, limit), limit)
+  text = write(asked, [], findings.gather(asked, limit), limit)
   from_title = text[text.find_bytes(title) else panic("no such section")..]
 
   // The next title is the first line that isn't indented.
