@@ -241,8 +241,8 @@ const nightly_table = """
 
   """
 
-// The whole report on that date, with no overlaps and these lines under JOBS.
-fn quiet_report(jobs_lines: Str) -> CommandResult {
+// The whole report on that date, with no overlaps, these lines under JOBS and these at its end.
+fn quiet_report(jobs_lines: Str, last_lines: Str = "") -> CommandResult {
   stdout = """
     Cron runs on Tue 2026-03-10, local time (starting at UTC+00:00)
 
@@ -259,7 +259,7 @@ fn quiet_report(jobs_lines: Str) -> CommandResult {
       a run in time that's jumped over is skipped, and a run in time that occurs twice runs twice.
       Yours may instead run a skipped job just after the jump, or run a repeated job only once.
       Each run starts on time, even if the last is still going, and takes its duration in real time.
-
+    {last_lines}
     """
   CommandResult { stdout }
 }
@@ -287,6 +287,86 @@ test "if no input has a job, each is still named" with scenarios {
     write_file("blank", "\n")
     expect run_command("blank - {march_tenth}", input: "# nothing yet\n")
       == quiet_report("  None.\n  blank has no jobs.\n  stdin has no jobs.\n")
+  })
+}
+
+const sets_tz = "sets TZ, which is taken to change what the commands see, and not when they start."
+
+test "TZ doesn't move a job, and the report says so" with scenarios {
+  jobs_table = """
+      line       runs  takes  schedule    command
+      ops:2      1     1h     0 2 * * *   backup
+      billing:3  1     30m    0 21 * * *  bill
+
+    """
+  with_crontabs(() => {
+    write_file("ops", nightly)
+    write_file("billing", "TZ=America/New_York\n# duration: 30m\n0 21 * * * bill\n")
+    expect run_command("ops billing {march_tenth}")
+      == quiet_report(jobs_table, "  billing:1 {sets_tz}\n")
+  })
+}
+
+test "each line that sets TZ is given last, whatever the limit" with scenarios {
+  expected = """
+    Cron runs on Tue 2026-03-10, local time (starting at UTC+00:00)
+
+    JOBS
+      line   runs  takes  schedule      command
+      ops:3  1     1h     0 2 * * *     backup
+      ops:5  1     10m    30 2 */3 * 2  bill
+      env has no jobs.
+
+    OVERLAPS
+      ops:3 and ops:5 overlap once, for 10m.
+        ops:3  0 2 * * *     backup
+        ops:5  30 2 */3 * 2  bill
+        Tue 2026-03-10 02:30 +00:00 for 10m
+          ops:3  Tue 2026-03-10 02:00 +00:00 to 03:00  any day matches
+          ops:5  Tue 2026-03-10 02:30 +00:00 to 02:40  day of month (10) and weekday (Tue) both matched
+
+    CLOCK CHANGES
+      None in this range.
+
+    ASSUMPTIONS
+      Real schedulers vary around clock changes. This report assumes one that follows the clock:
+      a run in time that's jumped over is skipped, and a run in time that occurs twice runs twice.
+      Yours may instead run a skipped job just after the jump, or run a repeated job only once.
+      Each run starts on time, even if the last is still going, and takes its duration in real time.
+      As in crontab(5), a day field that starts with * isn't restricted, so both must match in:
+        ops:5  30 2 */3 * 2  bill
+      env:1 {sets_tz}
+      ops:1 {sets_tz}
+      ops:6 {sets_tz}
+
+    """
+  with_crontabs(() => {
+    write_file("env", "  TZ = \"Asia/Tokyo\"\n")
+    write_file("ops", "TZ=UTC\n{nightly}# duration: 10m\n30 2 */3 * 2 bill\nTZ=\n")
+    expect run_command("env ops {march_tenth} --limit 1") == CommandResult { stdout: expected }
+  })
+}
+
+test "what only looks like TZ gets no note, and nor does a job that isn't due" with scenarios {
+  jobs_table = """
+      line      runs  takes         schedule   command
+      ops:2     1     1h            0 2 * * *  backup
+      yearly:4  0     5m (default)  0 0 1 1 *  TZ=UTC date
+
+    """
+  with_crontabs(() => {
+    write_file("ops", nightly)
+    write_file("yearly", "# TZ=UTC\nMYTZ=UTC\ntz=UTC\n0 0 1 1 * TZ=UTC date\n")
+    expect run_command("ops yearly {march_tenth} --default-duration 5m") == quiet_report(jobs_table)
+  })
+}
+
+test "CRON_TZ is refused, even beside TZ" with scenarios {
+  with_crontabs(() => {
+    write_file("ops", nightly)
+    write_file("billing", "TZ=UTC\nCRON_TZ=America/New_York\n")
+    expect run_command("ops billing {march_tenth}")
+      == refused(["billing:2: CRON_TZ changes when jobs start, and isn't supported"])
   })
 }
 
