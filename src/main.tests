@@ -379,12 +379,21 @@ table InputFile | argument: Str           | shown: Str {
   hostile       | "a\u{1b}[2J\n\u{202e}b" | "a\u{fffd}[2J\u{fffd}\u{fffd}b"
 }
 
-table InputLine | text: Str          | is_job: Bool {
-  hourly        | "0 * * * * sync"   | true
-  never_due     | "0 0 31 2 * never" | true
-  commented_out | "# 0 2 * * * off"  | false
-  blank         | " "                | false
-  variable      | "MAILTO=root"      | false
+table InputLine  | text: Str               | is_job: Bool | is_tz: Bool {
+  hourly         | "0 * * * * sync"        | true         | false
+  never_due      | "0 0 31 2 * never"      | true         | false
+  commented_out  | "# 0 2 * * * off"       | false        | false
+  blank          | " "                     | false        | false
+  variable       | "MAILTO=root"           | false        | false
+  tz             | "TZ=Asia/Tokyo"         | false        | true
+  tz_spaced      | "\tTZ = \"UTC\" \r"     | false        | true
+  tz_empty       | "TZ="                   | false        | true
+  tz_in_command  | "0 2 * * * TZ=UTC date" | true         | false
+  tz_in_comment  | "#TZ=UTC"               | false        | false
+  tz_in_value    | "OPTIONS=TZ=UTC"        | false        | false
+  ends_in_tz     | "MYTZ=UTC"              | false        | false
+  starts_with_tz | "TZDIR=/usr/share"      | false        | false
+  lower_tz       | "tz=UTC"                | false        | false
 }
 
 type Inputs = Map<InputFile, List<InputLine>> where it.size > 0
@@ -426,6 +435,23 @@ test "every crontab shows up under JOBS, by its jobs or as having none" (
   rows = sections[1][2..]
   for index, place in places { expect rows[index].starts_with("  {place} ") }
   expect rows[places.size..] == notes
+}
+
+test "each line that sets TZ adds its note to the end, and changes nothing else" (
+  inputs: Inputs,
+  limit: Limit,
+) with scenarios {
+  var without_tz = Map<InputFile, List<InputLine>>(), notes = List<Text>()
+  for file, contents in inputs {
+    without_tz[file] = contents.map(line => if line.is_tz { InputLine.blank } else { line })
+    for index, line in contents {
+      if line.is_tz { notes.push("  {file.shown}:{index + 1} {sets_tz}") }
+    }
+  }
+
+  plain_report = report_on(without_tz, limit)
+  expect not plain_report.any(line => line.contains(sets_tz))
+  expect report_on(inputs, limit) == plain_report + notes
 }
 
 fn expect_model_report(world: World, limit: Int) {

@@ -121,6 +121,7 @@ pub data World {
   first_day: u8,
   more_days: u8,
   has_placeholder: Bool = false,  // Whether an empty file is named before the crontab.
+  sets_tz: Bool = false,  // Whether the crontab's first line sets TZ.
 } where 1 <= first_day <= 3, more_days <= 1
 
 // How many minutes the clock has been moved by `tick`.
@@ -197,9 +198,9 @@ pub fn offset_text(minutes: Int) -> Text {
   "{if minutes < 0 { "-" } else { "+" }}{time_text(minutes.abs())}"
 }
 
-// The jobs are on lines 2, 4 and 6.
+// The jobs are on lines 3, 5 and 7.
 pub fn World.crontab(self) -> Text {
-  var text = ""
+  var text = if @sets_tz { "TZ=Asia/Tokyo\n" } else { "\n" }
   for index, job in @jobs {
     text.add("# duration: {job.seconds()}s\n{job.fields()} job{index}\n")
   }

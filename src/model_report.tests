@@ -32,7 +32,7 @@ fn showings(world: World, minute: Int) -> List<Int> {
   List.filled_by(2881, index => minute - 1440 + index).filter(tick => world.reading(tick) == minute)
 }
 
-fn place(job: Int) -> Text { "stdin:{2 * job + 2}" }
+fn place(job: Int) -> Text { "stdin:{2 * job + 3}" }
 
 fn job_line(world: World, job: Int) -> Text { "{place(job)} {world.jobs[job].fields()} job{job}" }
 
@@ -215,5 +215,12 @@ pub fn expected_lines(world: World, limit: Int) -> List<Text> {
   lines.push("CLOCK CHANGES")
   lines.append(change_lines(world, limit))
   lines.push("ASSUMPTIONS")
-  lines + assumption_lines(world)
+  lines.append(assumption_lines(world))
+  if world.sets_tz {
+    lines.push(
+      "stdin:1 sets TZ, which is taken to change what the commands see, and not when they start."
+    )
+  }
+
+  lines
 }
