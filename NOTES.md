@@ -9,8 +9,6 @@
   with a message that asks for numbers. We do accept 7 for Sunday.
 - **Should a `# duration:` comment above a job that's commented out be allowed?** We refuse it, like
   any other that sets nothing, because the live line below is often the same job at a new time.
-- **Should `TZ=` in a crontab be refused, like `CRON_TZ`?** We pass over it, because the usual Linux
-  crons only hand it to the command. Where a cron does schedule by it, the report's times are wrong.
 - **Should a comment such as `# takes 2h` or `# expected duration: 2h` be refused?** We treat it as
   prose. Its job can then get `--default-duration`, which the report marks as "(default)".
 - **Should a weekday's name after the fifth field be refused?** `0 0 2 * * MON run` has six fields
@@ -31,10 +29,13 @@
    job with no duration, a duration that sets nothing or an unknown clock stops the report.
 6. The report states what it assumes about clock changes, and how many entries a summary leaves out.
 7. Every crontab that I name shows up in the report, either by its jobs or as having none.
+8. If a crontab sets TZ, the report tells me where, and what it assumed.
+9. Neither the note on a crontab with no jobs nor the note on TZ changes any run, overlap, skip or
+   repeat.
 
 ## Other rules
-- Variables such as `MAILTO=` are passed over. `CRON_TZ` and `RANDOM_DELAY` are refused, since they
-  move a job's start.
+- Variables such as `MAILTO=` are passed over, and only one that's named exactly `TZ` gets a note,
+  whatever its value. `CRON_TZ` and `RANDOM_DELAY` are refused, since they move a job's start.
 - A step has to follow `*` or a range, so `5/15` is refused, and so is a range that wraps, as `22-2`.
 - A command whose first word is written like a time field, such as `*`, `?`, `1-5` or `2027`, is
   refused as a sixth field.

@@ -69,6 +69,9 @@ lists everything, which is held in memory until it's printed. To look at one day
 An input with no jobs, such as a placeholder or a `crontab -l` that failed, is named at the end of
 JOBS, as in "stdin has no jobs." A job that doesn't run in the range still counts as a job.
 
+A `TZ=` setting doesn't move any job, as in the usual Linux crons. Some others do schedule by it, so
+each line that sets TZ is named at the end of ASSUMPTIONS. `--limit` shortens neither of these lists.
+
 It exits with 0 after any report, with 2 if it refuses its input, and with 3 if output was lost.
 
 ## How it's checked

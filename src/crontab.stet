@@ -17,7 +17,11 @@ pub data Entry {
 pub fn Entry.place(self) -> Text { "{@file_name}:{@line_number}" }
 
 // One input. `name` is what comes before the colon in its entries' places.
-pub data Crontab { name: Text, entries: List<Entry> }
+pub data Crontab {
+  name: Text,
+  entries: List<Entry>,
+  tz_line_numbers: List<Int>,  // The lines that set TZ.
+}
 
 // These variables move a job's start, so a report that passed over them would be wrong.
 const timing_variables: List<Text> = ["CRON_TZ", "RANDOM_DELAY"]
@@ -122,7 +126,7 @@ fn parse_entry(file_name: Str, line_number: Int, line: Str, line_above: Str) -> 
 }
 
 pub fn parse(file_name: Str, text: Str) -> Crontab {
-  var entries = List<Entry>(), messages = List<Text>()
+  var entries = List<Entry>(), tz_line_numbers = List<Int>(), messages = List<Text>()
   lines = text.lines()
   for index, untrimmed in lines {
     line = untrimmed.trim()
@@ -136,6 +140,8 @@ pub fn parse(file_name: Str, text: Str) -> Crontab {
       }
     } else if variable_name(line) is some(name) and timing_variables.has(name) {
       messages.push("{place}: {name} changes when jobs start, and isn't supported")
+    } else if variable_name(line) is some("TZ") {
+      tz_line_numbers.push(index + 1)
     } else if noted_length(line) is not none and not is_job_line(lines.get(index + 1) else "") {
       // The job that it was meant for would get the default, which could hide its overlaps.
       messages.push("{place}: this duration sets nothing: put it just above its job, or remove it")
@@ -143,5 +149,5 @@ pub fn parse(file_name: Str, text: Str) -> Crontab {
   }
 
   if not messages.is_empty() { fail Refusal { messages } }
-  Crontab { name: file_name, entries }
+  Crontab { name: file_name, entries, tz_line_numbers }
 }

@@ -121,7 +121,7 @@ pub data World {
   first_day: u8,
   more_days: u8,
   has_placeholder: Bool = false,  // Whether an empty file is named before the crontab.
-  sets_tz: Bool = false,  // Whether the crontab's first line sets TZ.
+  sets_tz: Bool = false,          // Whether the crontab's first line sets TZ.
 } where 1 <= first_day <= 3, more_days <= 1
 
 // How many minutes the clock has been moved by `tick`.

@@ -200,6 +200,13 @@ fn assumptions_section(jobs: [Job]) -> Text {
   "{assumptions}  {note}\n{job_lines(surprising, 4)}"
 }
 
+// The usual Linux crons only hand TZ to the commands, but some others schedule by it.
+fn tz_notes(crontabs: [Crontab]) -> Text {
+  note = "sets TZ, which is taken to change what the commands see, and not when they start."
+  places = crontabs.flat_map(tab => tab.tz_line_numbers.map(number => "{tab.name}:{number}"))
+  columns(places.map(place => ["{place} {note}"]), 2)
+}
+
 // `limit` is the most entries that any list of recurring events shows.
 pub fn write(inquiry: Inquiry, crontabs: [Crontab], findings: Findings, limit: Size) -> Text {
   sections: List<Text> = [
@@ -207,7 +214,7 @@ pub fn write(inquiry: Inquiry, crontabs: [Crontab], findings: Findings, limit: S
     jobs_section(inquiry.jobs, findings.run_counts) + no_jobs_notes(crontabs),
     overlaps_section(inquiry, findings.collisions),
     changes_section(inquiry, findings.changes, limit),
-    assumptions_section(inquiry.jobs),
+    assumptions_section(inquiry.jobs) + tz_notes(crontabs),
   ]
   sections.join("\n")
 }
