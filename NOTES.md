@@ -1,20 +1,7 @@
 # Notes
 
 ## Open questions
-- **Is `*/2` a "restricted" day field?** SPEC.md doesn't say. We follow crontab(5), where a field
-  that starts with `*` isn't restricted, because that's what the administrator's cron most likely
-  did. So `0 0 */2 * 1` runs only on Mondays with an odd date, and `0 0 1-31/2 * 1` runs on odd
-  dates and on Mondays. The report says so wherever it matters.
-- **Are `mon` and `jan` among the extensions to leave out?** We take them to be, and refuse them
-  with a message that asks for numbers. We do accept 7 for Sunday.
-- **Should a `# duration:` comment above a job that's commented out be allowed?** We refuse it, like
-  any other that sets nothing, because the live line below is often the same job at a new time.
-- **Should a comment such as `# takes 2h` or `# expected duration: 2h` be refused?** We treat it as
-  prose. Its job can then get `--default-duration`, which the report marks as "(default)".
-- **Should a weekday's name after the fifth field be refused?** `0 0 2 * * MON run` has six fields
-  to some schedulers. We read five and the command `MON run`, since that could be a user or program.
-- **Should the report give the tz database's version?** It doesn't. If a country changes its rules
-  after the program is built, `--zone` uses the old ones without a warning.
+None.
 
 ## Rules that must always hold
 1. A job runs at the times that its line names, and at no others. If both day fields are
@@ -36,6 +23,10 @@
 ## Other rules
 - Variables such as `MAILTO=` are passed over, and only one that's named exactly `TZ` gets a note,
   whatever its value. `CRON_TZ` and `RANDOM_DELAY` are refused, since they move a job's start.
+- As in crontab(5), a day field that starts with `*` isn't restricted. So `0 0 */2 * 1` runs only on
+  Mondays with an odd date, and `0 0 1-31/2 * 1` runs on odd dates and on Mondays. The report says
+  so wherever it matters.
+- A weekday of 7 is Sunday, as 0 is.
 - A step has to follow `*` or a range, so `5/15` is refused, and so is a range that wraps, as `22-2`.
 - A command whose first word is written like a time field, such as `*`, `?`, `1-5` or `2027`, is
   refused as a sixth field.
@@ -47,6 +38,7 @@
 - A comment that starts with "duration" and then a colon, a length or a number is either read or
   refused, whatever follows. So `# duration 2h`, `# duration=120`, `## duration: 2h` and one after a
   command are refused. Any other wording is just a comment.
+- A duration comment above a job that's commented out is refused, like any other that sets nothing.
 - A duration is a whole number of seconds above 0, and `1d` is 24 real hours.
 - A `--change` is refused if it leaves the offset as it was, or touches local time that another
   change skips or repeats.

@@ -74,6 +74,14 @@ each line that sets TZ is named at the end of ASSUMPTIONS. `--limit` shortens ne
 
 It exits with 0 after any report, with 2 if it refuses its input, and with 3 if output was lost.
 
+## Limits
+- A comment such as `# takes 2h` is prose, and sets no duration. Its job can then get
+  `--default-duration`, which the report marks as "(default)".
+- `0 0 2 * * MON run` has five fields and the command `MON run`, as cron itself would read it, though
+  it has six fields to some other schedulers.
+- `--zone` doesn't know of rules that changed after the program was built, and the report doesn't
+  give the tz database's version. To get round that, describe the clock by `--offset` and `--change`.
+
 ## How it's checked
 These parts are proved, for every input on which they return:
 - A list of numbers, ranges and steps is expanded into exactly the values that it names. Reading
@@ -103,7 +111,9 @@ The proofs start after the input is read, and stop before anything is worded. Th
 tested: reading crontabs, dates and options, refusing what can't be read, choosing durations,
 building a clock from `--offset` and `--change`, choosing which entries a summary lists, counting
 those that it leaves out, listing a skipped or repeated time just once, and all that's printed,
-including the day field that matched, the times, and "1st run" or "2nd run".
+including the day field that matched, the times, "1st run" or "2nd run", and the notes on TZ and on
+inputs with no jobs. Generated sets of crontabs check that each shows up in the report, and that a
+line that sets TZ adds its note and changes nothing else.
 
 Every line of the printed report, apart from its spacing, is compared on generated crontabs with a
 model that watches the clock tick minute by minute. The model has three jobs, one or two days, up to
