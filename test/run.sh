@@ -35,6 +35,14 @@ for first in ops ./ops soft hard -; do
   expect_text out 'and copy:2 overlap once, for 1h.'
 done
 
+# However many inputs have no jobs or set TZ, each is named, and so is a pipe that gave nothing.
+mkdir cron.d
+for n in $(seq 2000); do echo 'TZ=UTC' > "cron.d/$n"; done
+false | "$PROGRAM" ops cron.d/* - --from 2026-03-08 --zone UTC > out
+expect_text out '  stdin has no jobs.'
+[ "$(grep -c '^  cron.d/[0-9]* has no jobs.$' out)" = 2000 ]
+[ "$(grep -c '^  cron.d/[0-9]*:1 sets TZ, ' out)" = 2000 ]
+
 # A report that can't be written isn't taken for a success.
 if [ -w /dev/full ]; then
   code=0
