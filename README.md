@@ -70,17 +70,17 @@ An input with no jobs, such as a placeholder or a `crontab -l` that failed, is n
 JOBS, as in "stdin has no jobs." A job that doesn't run in the range still counts as a job.
 
 A `TZ=` setting doesn't move any job, as in the usual Linux crons. Some others do schedule by it, so
-each line that sets TZ is named at the end of ASSUMPTIONS. `--limit` shortens neither of these lists.
+each line that sets TZ is named at the end of ASSUMPTIONS. `--limit` shortens neither list.
 
 It exits with 0 after any report, with 2 if it refuses its input, and with 3 if output was lost.
 
 ## Limits
 - A comment such as `# takes 2h` is prose, and sets no duration. Its job can then get
   `--default-duration`, which the report marks as "(default)".
-- `0 0 2 * * MON run` has five fields and the command `MON run`, as cron itself would read it, though
-  it has six fields to some other schedulers.
+- `0 0 2 * * MON run` has five fields and the command `MON run`, as cron itself would read it,
+  though it has six fields to some other schedulers.
 - `--zone` doesn't know of rules that changed after the program was built, and the report doesn't
-  give the tz database's version. To get round that, describe the clock by `--offset` and `--change`.
+  give the tz database's version. To get round that, give the clock by `--offset` and `--change`.
 
 ## How it's checked
 These parts are proved, for every input on which they return:
