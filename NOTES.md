@@ -8,8 +8,8 @@ None.
    restricted, either one is enough, and I'm told which matched.
 2. A run in time that the clock jumps over is reported as skipped, and collides with nothing. A run
    in time that occurs twice happens twice.
-3. Every overlap in my date range is counted once, even if a job overlaps itself or a run began
-   before the range.
+3. Under OVERLAPS, every overlap in my date range is counted once, even if a job overlaps itself or
+   a run began before the range.
 4. Two runs are only said to overlap if they're both going at the same real instant. One that ends
    just as the other starts doesn't count.
 5. I never get an all-clear because something was left out or guessed. A line that can't be read, a
@@ -19,6 +19,11 @@ None.
 8. If a crontab sets TZ, the report tells me where, and what it assumed.
 9. Neither the note on a crontab with no jobs nor the note on TZ changes any run, overlap, skip or
    repeat.
+10. If I move a job to a time that's called clear, the report on the same dates shows it overlapping
+    only allowed jobs.
+11. With `--all`, every clear time is in exactly one row of MOVE, and no other time is in any.
+12. Without `--move`, nothing about moving a job affects the report. With it, every section but MOVE
+    still describes the crontabs as they are.
 
 ## Other rules
 - Variables such as `MAILTO=` are passed over, and only one that's named exactly `TZ` gets a note,
@@ -42,10 +47,24 @@ None.
 - A duration is a whole number of seconds above 0, and `1d` is 24 real hours.
 - A `--change` is refused if it leaves the offset as it was, or touches local time that another
   change skips or repeats.
-- The dates, widened by the longest duration and a few days, have to be in the years 0 to 9999.
+- The dates, widened by the longest duration and a few days, have to be in the years 0 to 9999. With
+  `--move`, they reach further back by the moved job's duration.
 - In real time, the range goes from when the clock first shows its first date until it last shows
   its last date. An overlap counts if any of it is in the range, and its whole length is shown.
 - A job's count of runs is those that start in the range. A skipped run isn't counted, and a
   repeated one counts twice.
 - An overlap is "only because the clock changed" if the same two crontab times wouldn't have
   overlapped on a steady clock, or if a repeated run meets itself.
+- `--move` is refused if it's given twice, picks no job or several, or picks one that names several
+  minutes or isn't due on any of the dates. `--allow` is refused if it picks no job, or comes without
+  `--move`. An empty JOB is refused. Each refusal names the option and the reason.
+- A job names one minute, or one hour, however that's written, so `5,5` and `*/60` count. A job whose
+  only time on the dates is skipped is still due, and can be moved.
+- For a clear time, "starts in the range" is as in a job's count of runs, and "skipped or repeated"
+  is as under CLOCK CHANGES.
+- Stretches of clear times, and distances, are on the clock face, and don't wrap around the day or
+  the hour. The nearest row comes first, and the earlier wins a tie.
+- A job is counted as in the way at each time tried at which the moved job overlaps it, even if that
+  time is ruled out for another reason too. The moved job can be in its own way. The highest count
+  comes first, and then the order of JOBS.
+- `--limit` doesn't shorten "It may overlap", which names each allowed job once, in the order of JOBS.
