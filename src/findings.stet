@@ -153,6 +153,16 @@ fn effects_of(inquiry: Inquiry, change: Change) -> ChangeEffects {
   ChangeEffects { change, disturbed }
 }
 
+pub fn change_effects(inquiry: Inquiry) -> List<ChangeEffects> {
+  inquiry.changes().map(change => effects_of(inquiry, change))
+}
+
+// The same counts as `gather` gives, without the cost of pairing up the runs.
+pub fn count_runs(inquiry: Inquiry) -> List<Int> {
+  range = inquiry.span()
+  inquiry.jobs.map(job => runs.starts_in(inquiry.clock, job.entry.schedule, range).size)
+}
+
 pub fn gather(inquiry: Inquiry, limit: Size) -> Findings {
   spec range = inquiry.span()
 
@@ -200,11 +210,10 @@ pub fn gather(inquiry: Inquiry, limit: Size) -> Findings {
     }
   }
 
-  changes = inquiry.changes().map(change => effects_of(inquiry, change))
   Findings {
     run_counts,
     collisions: tally.longest_first(),
-    changes,
+    changes: change_effects(inquiry),
     all_runs: proof_only(sweep.seen),
   }
 }

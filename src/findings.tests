@@ -49,6 +49,7 @@ test "the overlaps, their causes and the counts of runs are the model's" (world:
   watched = world.watch()
   expect listed == watched.overlaps
   expect found.run_counts == watched.run_counts
+  expect count_runs(inquiry_of(world)) == watched.run_counts
 }
 
 test "the skipped and repeated runs are the model's" (world: World) {

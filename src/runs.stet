@@ -1,6 +1,6 @@
 // Expands schedules into runs in real time.
 import time { Date, DayNumber }
-import ./clock { Instant, Offset, Reading, Span, day_seconds }
+import ./clock { Clock, Instant, Offset, Reading, Span, day_seconds }
 import ./inquiry { Inquiry }
 import ./jobs
 import ./readings
@@ -211,4 +211,18 @@ pub fn Expansion.next_batch(edit self) -> List<Run>? {
   @now = end
   @given = proof_only(@given + batch)
   batch
+}
+
+// The instants in `span` at which a job with this schedule starts, in order.
+pub fn starts_in(clock: Clock, schedule: Schedule, span: Span) -> List<Instant> {
+  var starts = List<Instant>(), now = span.start
+  while now < span.end {
+    offset = clock.offset_at(now)
+    end = if clock.next_change(now) is some(change) { min(change.at, span.end) } else { span.end }
+    due = due_readings(schedule, now + offset, end + offset)
+    starts.append(due.map(reading => reading - offset))
+    now = end
+  }
+
+  starts
 }

@@ -34,3 +34,10 @@ test "a run from before the range counts only if it's still going" {
   expect starts("2026-01-05", "# duration: 49h\n0 23 2 * * a") == []
   expect starts("2026-01-05", "# duration: 49h1s\n0 23 2 * * a") == ["Fri 2026-01-02 23:00 +01:00"]
 }
+
+test "one job's starts are those of its runs, even when the clock changes" {
+  asked = day_in_berlin(each("2026-01-05", "2026-03-29", "2026-10-25"), "0,59 0-3,23 * * * a")
+  var expected = List<Instant>(), expansion = Expansion(asked)
+  while expansion.next_batch() is some(batch) { expected.append(batch.map(run => run.start)) }
+  expect starts_in(asked.clock, asked.jobs[0].entry.schedule, asked.span()) == expected
+}
