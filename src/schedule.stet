@@ -145,3 +145,25 @@ pub fn Schedule.match_day(self, date: Date) -> DayMatch? {
   is_due = if @restricts_both_day_fields() { by_day or by_weekday } else { by_day and by_weekday }
   if is_due { DayMatch { by_day, by_weekday } } else { none }
 }
+
+// A job with one hour can move to any time of day. Any other keeps its hours.
+pub fn Schedule.can_move_hour(self) -> Bool { @hours.values.size == 1 }
+
+// Where a job can be moved to, in minutes past midnight, or past the hour if only the minute moves.
+pub type Slot = Int where 0 <= it < 1440
+
+pub fn Schedule.slot_count(self) -> Int {
+  if @can_move_hour() { 1440 } else { 60 }
+}
+
+pub fn Schedule.present_slot(self) -> Slot {
+  require @minutes.values.size == 1
+
+  if @can_move_hour() { @hours.values[0] * 60 + @minutes.values[0] } else { @minutes.values[0] }
+}
+
+pub fn Schedule.moved_to(self, slot: Slot) -> Schedule {
+  minutes = Field { values: [slot % 60], starts_with_star: false }
+  if not @can_move_hour() { return Schedule { ..self, minutes } }
+  Schedule { ..self, minutes, hours: Field { values: [slot / 60], starts_with_star: false } }
+}
