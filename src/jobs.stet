@@ -1,4 +1,4 @@
-// Gives each crontab entry its usual duration.
+// Picks jobs as the options name them, and gives each crontab entry its usual duration.
 import ./crontab { Entry }
 import ./lengths { Length }
 import ./refusal { Refusal }
@@ -11,7 +11,7 @@ pub fn longest_duration(jobs: [Job]) -> Int {
   jobs.map(job => job.duration).max() else 0
 }
 
-// What the JOB in `--duration JOB=LENGTH` stands for.
+// What the JOB in an option such as `--duration JOB=LENGTH` stands for.
 type Selector = line(file_name: Text, line_number: Int) | command_part(Text)
 
 fn Selector.selects(self, entry: Entry) -> Bool {
@@ -19,6 +19,13 @@ fn Selector.selects(self, entry: Entry) -> Bool {
     :line(file_name, line_number) =>
       entry.file_name == file_name and entry.line_number == line_number
     :command_part(text) => entry.command.contains(text)
+  }
+}
+
+fn Selector.why_no_job(self) -> Str {
+  match self {
+    :line(_, _) => "there's no job on that line"
+    :command_part(_) => "no job has that FILE:LINE, or that text in its command"
   }
 }
 
@@ -34,7 +41,7 @@ fn entries_in(name: Str, entries: [Entry]) -> List<Entry> {
 
 // A FILE:LINE means just one job. It's never looked for in the commands, where db:5 would find the
 // address db:5432.
-fn parse_selector(text: Str, entries: [Entry]) -> Selector {
+fn parse_selector(option: Str, text: Str, entries: [Entry]) -> Selector {
   (name, some(digits)) = text.cut_last(':') else return :command_part(text)
   line_number = digits.parse_digits(10) else return :command_part(text)
   in_file = entries_in(name, entries)
@@ -45,9 +52,26 @@ fn parse_selector(text: Str, entries: [Entry]) -> Selector {
     [entry] => :line(entry.file_name, line_number)
     several => {
       places = several.map(entry => entry.place()).join(" or ")
-      fail Refusal("--duration {text}: this could be {places}: give the file's folders too")
+      fail Refusal("{option} {text}: this could be {places}: give the file's folders too")
     }
   }
+}
+
+// The positions of the entries that `text`, which is `option`'s JOB, picks. There's at least one.
+pub fn pick(option: Str, text: Str, entries: [Entry]) -> List<Size> {
+  // It would be found in every command.
+  if text.is_empty() {
+    fail Refusal("{option}: JOB is empty: expected FILE:LINE or part of a command")
+  }
+
+  selector = parse_selector(option, text, entries)
+  var picked = List<Size>()
+  for index, entry in entries {
+    if selector.selects(entry) { picked.push(index) }
+  }
+
+  if picked.is_empty() { fail Refusal("{option} {text}: {selector.why_no_job()}") }
+  picked
 }
 
 // One use of `--duration JOB=LENGTH`.
@@ -58,7 +82,7 @@ fn parse_setting(text: Str, entries: [Entry]) -> Setting {
   (job, length) = text.cut_last('=')
   if length is some(written) and not job.is_empty() {
     duration = lengths.parse(written) else fail Refusal("--duration {text}: {lengths.advice}")
-    return Setting { selector: parse_selector(job, entries), duration }
+    return Setting { selector: parse_selector("--duration", job, entries), duration }
   }
 
   fail Refusal("--duration {text}: expected JOB=LENGTH, as in backup=45m or crontab:12=45m")
@@ -93,10 +117,8 @@ pub fn with_durations(entries: [Entry], setting_texts: [Text], default_text: Tex
     if used.has(index) { continue }
     reason = if entries.any(entry => setting.selector.selects(entry)) {
       "later --duration options override it for every job that it matches"
-    } else if setting.selector is :line(_, _) {
-      "there's no job on that line"
     } else {
-      "no job has that FILE:LINE, or that text in its command"
+      setting.selector.why_no_job()
     }
 
     messages.push("--duration {setting_texts[index]}: {reason}")
