@@ -50,10 +50,13 @@ pub fn Inquiry.changes(self) -> List<Change> {
 
 // The real time in which a change can affect the report on those dates, whatever the clock. It's
 // none if that goes past the years that a Date can hold.
-pub fn reach(timed: [Job], first_date: Date, last_date: Date) -> Span? {
+//
+// `moved_duration` is that of a job that's to be moved. Its runs can begin that long before the
+// dates, and there meet runs that began earlier still.
+pub fn reach(timed: [Job], first_date: Date, last_date: Date, moved_duration: Int = 0) -> Span? {
   // An offset is less than a day, so the two showings of a reading are less than two days apart.
   margin = jobs.longest_duration(timed) + 3 * day_seconds
-  start = readings.midnight(first_date) - margin
+  start = readings.midnight(first_date) - margin - moved_duration
   end = readings.midnight(last_date) + day_seconds + margin
   fits = readings.midnight(Date { year: 0, month: 1, day: 2 }) <= start
     and end <= readings.midnight(Date { year: 9999, month: 12, day: 31 })

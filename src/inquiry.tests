@@ -2,6 +2,7 @@ import tzdata
 import ./clock_options
 import ./crontab
 import ./findings
+import ./moves { Move }
 import ./report
 
 // The report on one date, with only those of the zone's changes that are in `needed`.
@@ -43,4 +44,15 @@ test "near a zone's changes, the report is the same as with years more of its hi
   }
 
   expect change_count > 0
+}
+
+test "a move allows for a change during an early run that only the moved job's early run meets" {
+  // The second job begins before Berlin's clock jumps forward, so it ends at 13:00 on April 7th.
+  crontab_text = "0 0 7,16 4 * moved\n0 12 28 3 * early"
+  timed = jobs.with_durations(crontab.parse("tab", crontab_text).entries, [], "240h")
+  date = Date { year: 2026, month: 4, day: 16 }
+  needed = reach(timed, date, date, timed[0].duration) else panic("it's far from the year 0")
+  clock = clock_options.choose("Europe/Berlin", none, [], needed)
+  asked = Inquiry { jobs: timed, clock, first_date: date, last_date: date }
+  expect moves.survey(asked, Move { job: 0, allowed: [0] }).is_clear.find(true) == 13 * 60
 }
