@@ -1,6 +1,7 @@
 // Goes through an inquiry's runs, and keeps what the report needs.
 import ./clock { Change, Instant, Reading, Span }
 import ./inquiry { Inquiry }
+import ./moves { Advice, Move }
 import ./overlaps { Overlap, Sweep, needs_clock_change, overlapping, shared_seconds }
 import ./runs { Expansion, Run, is_in_order, is_wanted, names_reading }
 
@@ -153,12 +154,12 @@ fn effects_of(inquiry: Inquiry, change: Change) -> ChangeEffects {
   ChangeEffects { change, disturbed }
 }
 
-pub fn change_effects(inquiry: Inquiry) -> List<ChangeEffects> {
+fn change_effects(inquiry: Inquiry) -> List<ChangeEffects> {
   inquiry.changes().map(change => effects_of(inquiry, change))
 }
 
 // The same counts as `gather` gives, without the cost of pairing up the runs.
-pub fn count_runs(inquiry: Inquiry) -> List<Int> {
+fn count_runs(inquiry: Inquiry) -> List<Int> {
   range = inquiry.span()
   inquiry.jobs.map(job => runs.starts_in(inquiry.clock, job.entry.schedule, range).size)
 }
@@ -215,5 +216,16 @@ pub fn gather(inquiry: Inquiry, limit: Size) -> Findings {
     collisions: tally.longest_first(),
     changes: change_effects(inquiry),
     all_runs: proof_only(sweep.seen),
+  }
+}
+
+// The counts and the changes are for the crontabs as they are, before the move.
+pub data MoveFindings { run_counts: List<Int>, advice: Advice, changes: List<ChangeEffects> }
+
+pub fn gather_for_move(inquiry: Inquiry, move: Move) -> MoveFindings {
+  MoveFindings {
+    run_counts: count_runs(inquiry),
+    advice: moves.advise(inquiry, move),
+    changes: change_effects(inquiry),
   }
 }

@@ -8,6 +8,8 @@ import ./crontab { Crontab }
 import ./findings
 import ./inquiry { Inquiry }
 import ./jobs
+import ./move_options
+import ./moves { Move }
 import ./refusal { Refusal }
 import ./report
 
@@ -21,7 +23,10 @@ data Options {
   changes: List<Text>,  // on reaching WHEN, the clock moves to OFFSET: 2026-03-29T02:00=+02:00
   durations: List<Text>,  // how long a job takes. JOB is FILE:LINE or part of a command: backup=45m
   default_duration: Text?,  // how long a job takes if no --duration or "# duration:" comment says
-  limit: Size = 3,  // how many of each recurring overlap, skip or repeat to list
+  moves: List<Text>,  // find the times that one job could move to, in place of listing overlaps
+  allows: List<Text>,  // a job that the moved one may overlap
+  // how many of each recurring overlap, skip or repeat, or rows of a move, to list
+  limit: Size = 3,
   all: Bool,  // list them all
 }
 
@@ -35,7 +40,9 @@ Options is cli.Cli {
   offset as "--offset OFFSET",
   changes as "--change WHEN=OFFSET",
   durations as "--duration JOB=LENGTH",
-  default_duration as "--default-duration LENGTH"
+  default_duration as "--default-duration LENGTH",
+  moves as "--move JOB",
+  allows as "--allow JOB"
 }
 
 // `stat` says which file it is, whatever its name. It's none if standard input isn't a file.
@@ -82,23 +89,29 @@ fn read_crontabs(files: [cli.FileOrDash]) -> List<Crontab> {
   crontabs
 }
 
-fn read_inquiry(options: Options) -> (Inquiry, List<Crontab>) {
+fn read_inquiry(options: Options) -> (Inquiry, List<Crontab>, Move?) {
   last_date = options.to else options.from
   if last_date.is_before(options.from) { fail Refusal("--to is before --from") }
   crontabs = read_crontabs(options.files)
   entries = crontabs.flat_map(tab => tab.entries)
   timed = jobs.with_durations(entries, options.durations, options.default_duration)
-  reach = inquiry.reach(timed, options.from, last_date)
+  move = move_options.choose(entries, options.moves, options.allows, options.from, last_date)
+  moved_duration = if move is some(chosen) { timed[chosen.job].duration } else { 0 }
+  reach = inquiry.reach(timed, options.from, last_date, moved_duration)
     else fail Refusal("the dates, with the longest duration, reach the ends of the years 0 to 9999")
 
   clock = clock_options.choose(options.zone, options.offset, options.changes, reach)
-  (Inquiry { jobs: timed, clock, first_date: options.from, last_date }, crontabs)
+  (Inquiry { jobs: timed, clock, first_date: options.from, last_date }, crontabs, move)
 }
 
 fn explain(options: Options) -> Text {
-  (asked, crontabs) = read_inquiry(options)
+  (asked, crontabs, move) = read_inquiry(options)
   limit = if options.all { Size.largest() } else { options.limit }
-  report.write(asked, crontabs, findings.gather(asked, limit), limit)
+  match move {
+    some(chosen) =>
+      report.write_move(asked, crontabs, findings.gather_for_move(asked, chosen), limit)
+    none => report.write(asked, crontabs, findings.gather(asked, limit), limit)
+  }
 }
 
 fn main() -> u8 {

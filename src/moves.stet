@@ -3,6 +3,7 @@ import ./clock { Instant, Span }
 import ./inquiry { Inquiry }
 import ./runs
 import ./schedule { Schedule, Slot }
+import ./stretches { Stretch }
 
 // Both are positions in the inquiry's jobs. `allowed` is those that the moved job may overlap.
 pub data Move { job: Size, allowed: List<Size> }
@@ -87,4 +88,16 @@ pub fn survey(inquiry: Inquiry, move: Move) -> Survey {
 
   obstacles.sort_by(obstacle => (-obstacle.count, obstacle.job))
   Survey { is_clear, obstacles }
+}
+
+pub data Advice { move: Move, stretches: List<Stretch>, obstacles: List<Obstacle> }
+
+pub fn advise(inquiry: Inquiry, move: Move) -> Advice {
+  found = survey(inquiry, move)
+  present = inquiry.jobs[move.job].entry.schedule.present_slot()
+  Advice {
+    move,
+    stretches: stretches.nearest_first(found.is_clear, present),
+    obstacles: found.obstacles,
+  }
 }

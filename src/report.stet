@@ -3,13 +3,15 @@ import unicode
 import ./clock { Change, Clock, Instant, Offset, Reading }
 import ./crontab { Crontab, Entry }
 import ./day_reasons
-import ./findings { ChangeEffects, Collision, Disturbed, Findings }
+import ./findings { ChangeEffects, Collision, Disturbed, Findings, MoveFindings }
 import ./inquiry { Inquiry }
 import ./jobs { Job }
 import ./lengths
+import ./moves { Advice }
 import ./overlaps { Overlap }
 import ./readings
 import ./runs { Run }
+import ./stretches { Stretch }
 
 // Lines up the rows, and indents them. Text from a crontab can't send controls to the terminal.
 fn columns(rows: [List<Text>], indent: Int) -> Text {
@@ -184,6 +186,61 @@ fn overlaps_section(inquiry: Inquiry, collisions: [Collision]) -> Text {
   "OVERLAPS\n" + if parts.is_empty() { "  None in this range.\n" } else { parts.join("\n") }
 }
 
+fn slot_text(entry: Entry, slot: Int) -> Text {
+  if entry.schedule.can_move_hour() {
+    readings.format_time(slot * 60)
+  } else {
+    ":{slot.zero_pad(2)}"
+  }
+}
+
+// The fields that can't move stay as they were written.
+fn moved_fields(entry: Entry, slot: Int) -> Text {
+  var fields: List<Text> = entry.fields.split(' ').map(field => "{field}")
+  fields[0] = "{slot % 60}"
+  if entry.schedule.can_move_hour() { fields[1] = "{slot / 60}" }
+  fields.join(" ")
+}
+
+fn distance_text(minutes: Int) -> Text {
+  if minutes == 0 { return "as now" }
+  "{lengths.format(minutes.abs() * 60)} {if minutes > 0 { "later" } else { "earlier" }}"
+}
+
+fn stretch_row(entry: Entry, stretch: Stretch) -> List<Text> {
+  [
+    "{slot_text(entry, stretch.first)} to {slot_text(entry, stretch.last)}",
+    moved_fields(entry, stretch.nearest),
+    distance_text(stretch.nearest - entry.schedule.present_slot()),
+  ]
+}
+
+fn move_list(rows: [List<Text>], limit: Size) -> Text {
+  text = columns(rows.first_items(limit), 4)
+  if rows.size > limit { "{text}    {left_out(rows.size - limit)}\n" } else { text }
+}
+
+fn move_section(jobs: [Job], advice: Advice, limit: Size) -> Text {
+  job = jobs[advice.move.job]
+  var text = "MOVE\n" + job_lines([job], 2)
+  if not advice.move.allowed.is_empty() {
+    places = advice.move.allowed.map(index => jobs[index].entry.place()).join(", ")
+    text.add(columns([["It may overlap {places}."]], 2))
+  }
+
+  if not advice.stretches.is_empty() {
+    return text + move_list(advice.stretches.map(stretch => stretch_row(job.entry, stretch)), limit)
+  }
+
+  tried = job.entry.schedule.slot_count().with_commas()
+  rows: List<List<Text>> = advice.obstacles.map(obstacle => {
+    place = jobs[obstacle.job].entry.place()
+    ["{place} is in the way at {obstacle.count.with_commas()} of {tried} times."]
+  })
+
+  "{text}    No time is clear.\n{move_list(rows, limit)}"
+}
+
 const assumptions = """
   ASSUMPTIONS
     Real schedulers vary around clock changes. This report assumes one that follows the clock:
@@ -207,14 +264,38 @@ fn tz_notes(crontabs: [Crontab]) -> Text {
   columns(places.map(place => ["{place} {note}"]), 2)
 }
 
-// `limit` is the most entries that any list of recurring events shows.
-pub fn write(inquiry: Inquiry, crontabs: [Crontab], findings: Findings, limit: Size) -> Text {
+// `answer` is the section that follows JOBS.
+fn whole_report(
+  inquiry: Inquiry,
+  crontabs: [Crontab],
+  run_counts: [Int],
+  take answer: Text,
+  changes: [ChangeEffects],
+  limit: Size,
+) -> Text {
   sections: List<Text> = [
     heading(inquiry),
-    jobs_section(inquiry.jobs, findings.run_counts) + no_jobs_notes(crontabs),
-    overlaps_section(inquiry, findings.collisions),
-    changes_section(inquiry, findings.changes, limit),
+    jobs_section(inquiry.jobs, run_counts) + no_jobs_notes(crontabs),
+    answer,
+    changes_section(inquiry, changes, limit),
     assumptions_section(inquiry.jobs) + tz_notes(crontabs),
   ]
   sections.join("\n")
+}
+
+// `limit` is the most entries that any list of recurring events shows.
+pub fn write(inquiry: Inquiry, crontabs: [Crontab], findings: Findings, limit: Size) -> Text {
+  answer = overlaps_section(inquiry, findings.collisions)
+  whole_report(inquiry, crontabs, findings.run_counts, answer, findings.changes, limit)
+}
+
+// The same report, with MOVE in place of OVERLAPS.
+pub fn write_move(
+  inquiry: Inquiry,
+  crontabs: [Crontab],
+  findings: MoveFindings,
+  limit: Size,
+) -> Text {
+  answer = move_section(inquiry.jobs, findings.advice, limit)
+  whole_report(inquiry, crontabs, findings.run_counts, answer, findings.changes, limit)
 }
