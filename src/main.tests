@@ -1,6 +1,7 @@
 // These tests run the real main on a simulated machine.
 import server/scenarios { CommandResult, run_command, write_file }
-import ./model { ModelClock, ModelJob, World }
+import ./model { Hours, ModelClock, ModelJob, World }
+import ./model_move { ModelMove }
 import ./model_report
 
 const ops = "# duration: 1h\n30 1 * * * backup --full\n"
@@ -454,20 +455,31 @@ test "each line that sets TZ adds its note to the end, and changes nothing else"
   expect report_on(inputs, limit) == plain_report + notes
 }
 
-fn expect_model_report(world: World, limit: Int) {
+fn run_in_world(world: World, options: Str, crontab_text: Str) -> CommandResult {
   dates =
     "--from {model.date_text(world.first_minute())} --to {model.date_text(world.last_minute())}"
   changes = world.change_texts().map(text => "--change {text}").join(" ")
   clock_arguments = "--offset {model.offset_text(world.clock.offset)} {changes}"
+  write_file("placeholder", "")
+  files = if world.has_placeholder { "placeholder -" } else { "-" }
+  run_command("{files} {dates} {clock_arguments} {options}", input: crontab_text)
+}
+
+fn expect_model_report(world: World, limit: Int, move: ModelMove? = none) {
   with_crontabs(() => {
-    write_file("placeholder", "")
-    files = if world.has_placeholder { "placeholder -" } else { "-" }
-    ran = run_command("{files} {dates} {clock_arguments} --limit {limit}", input: world.crontab())
+    ran = run_in_world(world, "--limit {limit} {move?.options() else ""}", world.crontab())
+    if move is some(asked) and not model_move.is_due(world, asked) {
+      expect ran == refused([
+        "--move job{asked.job}: stdin:{2 * asked.job + 3} isn't due on any of these dates",
+      ])
+      return
+    }
+
     expect ran.exit_code == 0 and ran.stderr == ""
     printed = ran.stdout.lines()
       .filter(line => not line.is_empty())
       .map(line => line.words().list().join(" "))
-    expect printed == model_report.expected_lines(world, limit)
+    expect printed == model_report.expected_lines(world, limit, move)
   })
 }
 
@@ -737,4 +749,38 @@ test "a move that can't be made is refused, with no report" with scenarios {
     expect run_command("ops billing {march_tenth} --move invoices")
       == refused(["--move invoices: billing:2 isn't due on any of these dates"])
   })
+}
+
+test "every line of the report on a move is the model's" (
+  world: World,
+  move: ModelMove,
+  limit: Limit,
+) with scenarios {
+  expect_model_report(model_move.with_movable_job(world, move), limit, move)
+}
+
+// Generated jobs are often not due, or leave no time clear. These leave several stretches.
+fn gappy_world(clock: ModelClock, first_day: u8, hours: Hours) -> World {
+  moved = ModelJob {
+    minutes: :single,
+    hours,
+    days: :star,
+    months: :star,
+    weekdays: :star,
+    takes: if hours is :two { :just_over } else { :brief },
+  }
+
+  jobs = [
+    moved,
+    ModelJob { ..moved, minutes: :ends, hours: :stepped, days: :odd, takes: :second },
+    ModelJob { ..moved, minutes: :zero, hours: :night, weekdays: :weekend, takes: :half_hour },
+  ]
+  World { jobs, clock, first_day, more_days: 0 }
+}
+
+const move_first = ModelMove { job: 0, allows: [false, false, false] }
+
+test "so is the report on a move among gaps, for each clock and date" with scenarios {
+  world = gappy_world(each(ModelClock.all), each(1, 2, 3), each(Hours.two, :night))
+  expect_model_report(world, 60, move_first)
 }

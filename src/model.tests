@@ -8,6 +8,7 @@ pub table Minutes | text: Str  | values: List<Int> {
   ends            | "0,59"     | [0, 59]
   halves          | "*/30"     | [0, 30]
   stepped         | "15-50/30" | [15, 45]
+  single          | "47-59/30" | [47]
 }
 
 pub table Hours | text: Str | values: List<Int> {
@@ -20,8 +21,8 @@ pub table Days | text: Str | values: List<Int> {
   star         | "*"       | []
   first        | "1"       | [1]
   several      | "2,26-28" | [2, 26, 27, 28]
-  stepped      | "*/2"     | [1, 3, 5, 25, 27]
-  odd          | "1-31/2"  | [1, 3, 5, 25, 27]
+  stepped      | "*/2"     | [1, 3, 5, 7, 23, 25, 27]
+  odd          | "1-31/2"  | [1, 3, 5, 7, 23, 25, 27]
 }
 
 pub table Months | text: Str | values: List<Int> {

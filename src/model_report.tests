@@ -1,6 +1,7 @@
 // The report that the model in model.tests expects, from README.md and NOTES.md. It calls none of
 // the program's code, and puts just one space between columns.
-import ./model { ModelOverlap, ModelRun, World, offset_text, ticks, time_text }
+import ./model { ModelJob, ModelOverlap, ModelRun, World, offset_text, ticks, time_text }
+import ./model_move { ModelMove }
 
 const weekdays: List<Text> = ["Sun", "Mon", "Tue", "Wed", "Thu", "Fri", "Sat"]
 
@@ -130,6 +131,65 @@ fn overlap_lines(world: World, overlaps: [ModelOverlap], limit: Int) -> List<Tex
     .flat_map(group => group_lines(world, group, limit))
 }
 
+fn shortened(lines: [Text], limit: Int) -> List<Text> {
+  var listed = copy lines.first_items(limit)
+  if lines.size > limit {
+    listed.push("... and {lines.size - limit} more (--all lists them)")
+  }
+
+  listed
+}
+
+// It goes out from the present time, earlier before later, and gives each stretch as it's met.
+fn clear_lines(job: ModelJob, is_clear: [Bool]) -> List<Text> {
+  var lines = List<Text>(), given = Set<Int>()
+  for distance in 0..is_clear.size {
+    for (sign, direction) in [(-1, "earlier"), (1, "later")] {
+      time = model_move.present_time(job) + sign * distance
+      if is_clear.get(time) != true or given.has(time) { continue }
+      var first = time, last = time
+      while is_clear.get(first - 1) == true { first -= 1 }
+      while is_clear.get(last + 1) == true { last += 1 }
+      for inside in first..=last { given.add(inside) }
+
+      how_far = if distance == 0 { "as now" } else { "{length_text(distance * 60)} {direction}" }
+      days = "{job.days.text} {job.months.text} {job.weekdays.text}"
+      lines.push(
+        if is_clear.size == 1440 {
+          "{time_text(first)} to {time_text(last)} {time % 60} {time / 60} {days} {how_far}"
+        } else {
+          ":{first.zero_pad(2)} to :{last.zero_pad(2)} {time} {job.hours.text} {days} {how_far}"
+        }
+      )
+    }
+  }
+
+  lines
+}
+
+fn move_lines(world: World, move: ModelMove, limit: Int) -> List<Text> {
+  var lines: List<Text> = [job_line(world, move.job)]
+  allowed = [0, 1, 2].filter(job => move.allows[job]).map(job => place(job))
+  if not allowed.is_empty() { lines.push("It may overlap {allowed.join(", ")}.") }
+
+  tried = model_move.try_every_time(world, move)
+  rows = clear_lines(world.jobs[move.job], tried.map(verdict => verdict.is_clear))
+  if not rows.is_empty() { return lines + shortened(rows, limit) }
+
+  var in_the_way = List<Text>()
+  counts = [0, 1, 2].map(job => tried.count(verdict => verdict.in_the_way.has(job)))
+  for count in reverse 1..=tried.size {
+    for job in [0, 1, 2].filter(job => counts[job] == count) {
+      in_the_way.push(
+        "{place(job)} is in the way at {count.with_commas()} of {tried.size.with_commas()} times."
+      )
+    }
+  }
+
+  lines.push("No time is clear.")
+  lines + shortened(in_the_way, limit)
+}
+
 fn disturbed_lines(world: World, job: Int, due: [Int], limit: Int) -> List<Text> {
   var lines: List<Text> = [job_line(world, job)]
   for minute in due.first_items(limit) {
@@ -201,7 +261,7 @@ fn assumption_lines(world: World) -> List<Text> {
 }
 
 // The report's lines, without the blank ones.
-pub fn expected_lines(world: World, limit: Int) -> List<Text> {
+pub fn expected_lines(world: World, limit: Int, move: ModelMove?) -> List<Text> {
   watched = world.watch()
   var lines: List<Text> = [heading(world), "JOBS", "line runs takes schedule command"]
   for index, job in world.jobs {
@@ -210,8 +270,14 @@ pub fn expected_lines(world: World, limit: Int) -> List<Text> {
   }
 
   if world.has_placeholder { lines.push("placeholder has no jobs.") }
-  lines.push("OVERLAPS")
-  lines.append(overlap_lines(world, watched.overlaps, limit))
+  if move is some(asked) {
+    lines.push("MOVE")
+    lines.append(move_lines(world, asked, limit))
+  } else {
+    lines.push("OVERLAPS")
+    lines.append(overlap_lines(world, watched.overlaps, limit))
+  }
+
   lines.push("CLOCK CHANGES")
   lines.append(change_lines(world, limit))
   lines.push("ASSUMPTIONS")
