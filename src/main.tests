@@ -784,3 +784,79 @@ test "so is the report on a move among gaps, for each clock and date" with scena
   world = gappy_world(each(ModelClock.all), each(1, 2, 3), each(Hours.two, :night))
   expect_model_report(world, 60, move_first)
 }
+
+// Edits the crontab as each row says, and reads the usual report. This doesn't use the model's
+// rules.
+fn expect_advice_works(world: World, move: ModelMove) {
+  moved = "stdin:{2 * move.job + 3}"
+  allowed = [0, 1, 2].filter(job => move.allows[job]).map(job => "stdin:{2 * job + 3}")
+  with_crontabs(() => {
+    advice = run_in_world(world, "{move.options()} --all", world.crontab()).stdout
+    for row in advice.lines() {
+      words = row.words().list()
+      if words is not [_, "to", ..] { continue }
+      edited = world.crontab().replace(
+        "{world.jobs[move.job].fields()} job{move.job}",
+        "{words[3..8].join(" ")} job{move.job}",
+      )
+      ran = run_in_world(world, "", edited)
+      expect ran.exit_code == 0
+      for line in ran.stdout.lines() {
+        match line.words().list() {
+          [a, "and", b, "overlap", ..] if a == moved => expect allowed.has(b)
+          [a, "and", b, "overlap", ..] if b == moved => expect allowed.has(a)
+          [a, "runs", "into", ..] if a == moved => expect allowed.has(a)
+          [a, count, ..] if a == moved and line.starts_with("  stdin") => expect count != "0"
+          else => {}
+        }
+      }
+    }
+  })
+}
+
+test "once a job is moved as advised, it runs, and only overlaps allowed jobs" (
+  world: World,
+  move: ModelMove,
+) with scenarios {
+  expect_advice_works(model_move.with_movable_job(world, move), move)
+}
+
+test "the same goes for a move among gaps, on each clock" with scenarios {
+  expect_advice_works(gappy_world(each(ModelClock.all), 2, each(Hours.two, :night)), move_first)
+}
+
+test "nothing in MOVE can send controls to the terminal" with scenarios {
+  with_crontabs(() => {
+    write_file("a\u{1b}b", "0 * * * * sync\u{1b}[2J\tnow\n* * * * * poll\n")
+    ran = run_command("'a\u{1b}b' {march_tenth} --default-duration 2h --move sync --allow sync")
+    expect ran.stdout.contains("""
+      MOVE
+        a\u{fffd}b:1  0 * * * *  sync\u{fffd}[2J now
+        It may overlap a\u{fffd}b:1.
+          No time is clear.
+          a\u{fffd}b:2 is in the way at 60 of 60 times.
+      """)
+  })
+}
+
+test "--limit 0 leaves only the count of either list, and --all overrides it" with scenarios {
+  arguments = "- {march_tenth} --move sync --limit 0 --default-duration"
+  crontab_text = "0 * * * * sync\n*/10 * * * * poll"
+  with_crontabs(() => {
+    expect run_command("{arguments} 1m", input: crontab_text).stdout
+      .contains("sync\n    ... and 6 more (--all lists them)\n\n")
+    expect run_command("{arguments} 2h", input: crontab_text).stdout
+      .contains("sync\n    No time is clear.\n    ... and 2 more (--all lists them)\n\n")
+    expect run_command("{arguments} 1m --all", input: crontab_text).stdout.count(" later\n") == 6
+  })
+}
+
+test "a zone's clock is built far enough back for a long job's move" with scenarios {
+  with_crontabs(() => {
+    ran = run_command(
+      "- --from 2026-04-16 --zone Europe/Berlin --default-duration 240h --move late --allow late",
+      input: "0 0 7,16 4 * late\n0 12 28 3 * early",
+    )
+    expect ran.stdout.contains("    13:00 to 23:59  0 13 7,16 4 *  13h later\n")
+  })
+}
