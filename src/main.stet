@@ -23,15 +23,16 @@ data Options {
   changes: List<Text>,  // on reaching WHEN, the clock moves to OFFSET: 2026-03-29T02:00=+02:00
   durations: List<Text>,  // how long a job takes. JOB is FILE:LINE or part of a command: backup=45m
   default_duration: Text?,  // how long a job takes if no --duration or "# duration:" comment says
-  moves: List<Text>,  // find the times that one job could move to, in place of listing overlaps
-  allows: List<Text>,  // a job that the moved one may overlap
-  // how many of each recurring overlap, skip or repeat, or rows of a move, to list
-  limit: Size = 3,
+  moves: List<Text>,  // find clear times to move a job to. Give it just once, unlike --allow
+  allows: List<Text>,  // a job that the moved one may overlap. Both pick jobs as --duration does
+  limit: Size = 3,  // how many to list of each recurring overlap, skip or repeat, or of MOVE's rows
   all: Bool,  // list them all
 }
 
 type Files = List<cli.FileOrDash> where it.size > 0
 
+// `moves` is a list only so that a second --move can be refused. Its help is worded to come before
+// the "(can be repeated)" that every list gets.
 Options is cli.Cli {
   files as "FILE",
   from as "--from DATE",
