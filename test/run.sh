@@ -59,3 +59,11 @@ for n in $(seq 0 239); do echo "$((n % 10 * 6)) $((n / 10)) * * * daily$n"; done
 expect_text out 'busy:1 and busy:2 overlap 525,600 times, for up to 30s'
 expect_text out 'busy:1 and busy:6 overlap 3,650 times, for up to 30s.'
 expect_text out 'busy:6 and busy:7 overlap 365 times, for up to 4m.'
+
+# A move among 200 jobs for a year. There are 52 million runs, and far too many overlaps to pair up.
+for n in $(seq 199); do echo "* 0-11 * * * poll$n"; done > mornings
+echo '30 2 * * * backup' >> mornings
+"$PROGRAM" mornings --from 2026-01-01 --to 2026-12-31 --zone Europe/Berlin \
+  --default-duration 30s --duration backup=1h --move backup > out
+expect_text out '  mornings:199  262,800  30s (default)'
+expect_text out '    12:00 to 23:00  0 12 * * *  9h30m later'
