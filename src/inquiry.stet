@@ -53,7 +53,7 @@ pub fn Inquiry.changes(self) -> List<Change> {
 //
 // `moved_duration` is that of a job that's to be moved. Its runs can begin that long before the
 // dates, and there meet runs that began earlier still.
-pub fn reach(timed: [Job], first_date: Date, last_date: Date, moved_duration: Int = 0) -> Span? {
+pub fn reach(timed: [Job], first_date: Date, last_date: Date, moved_duration: Size = 0) -> Span? {
   // An offset is less than a day, so the two showings of a reading are less than two days apart.
   margin = jobs.longest_duration(timed) + 3 * day_seconds
   start = readings.midnight(first_date) - margin - moved_duration
@@ -66,13 +66,14 @@ pub fn reach(timed: [Job], first_date: Date, last_date: Date, moved_duration: In
 // A zone's clock has only the changes within `reach`, so it has to hold all that a report looks at.
 pub proof fn reach_is_enough(
   inquiry: Inquiry,
+  moved_duration: Size,
   needed: Span,
   job: Job,
   start: Instant,
   change: Change,
 ) {
-  require reach(inquiry.jobs, inquiry.first_date, inquiry.last_date) == needed
-  require inquiry.jobs.has(job)
+  require reach(inquiry.jobs, inquiry.first_date, inquiry.last_date, moved_duration) == needed
+  require inquiry.jobs.has(job) and moved_duration <= jobs.longest_duration(inquiry.jobs)
 
   spec range = inquiry.span()
   spec is_within_reach = needed.start < change.at <= needed.end
@@ -91,5 +92,11 @@ pub proof fn reach_is_enough(
       } else {
         true
       }
+  }
+
+  // It has the start of any run that could meet a run of the moved job that's going in the range.
+  claim if start < range.end + moved_duration
+      and range.start - moved_duration < start + job.duration {
+    needed.start <= start <= needed.end
   }
 }

@@ -213,10 +213,25 @@ pub fn Expansion.next_batch(edit self) -> List<Run>? {
   batch
 }
 
+pub spec fn starts_at(clock: Clock, schedule: Schedule, instant: Instant) -> Bool {
+  names_reading(schedule, instant + clock.offset_at(instant))
+}
+
 // The instants in `span` at which a job with this schedule starts, in order.
 pub fn starts_in(clock: Clock, schedule: Schedule, span: Span) -> List<Instant> {
+  claim is_rising(result)
+  claim every instant: Instant {
+    result.has(instant)
+      == (span.start <= instant < span.end and starts_at(clock, schedule, instant))
+  }
+
   var starts = List<Instant>(), now = span.start
   while now < span.end {
+    invariant is_rising(starts) and span.start <= now <= max(span.start, span.end)
+    invariant every instant: Instant {
+      starts.has(instant) == (span.start <= instant < now and starts_at(clock, schedule, instant))
+    }
+
     offset = clock.offset_at(now)
     end = if clock.next_change(now) is some(change) { min(change.at, span.end) } else { span.end }
     due = due_readings(schedule, now + offset, end + offset)

@@ -163,6 +163,15 @@ pub fn Schedule.present_slot(self) -> Slot {
 }
 
 pub fn Schedule.moved_to(self, slot: Slot) -> Schedule {
+  claim result.days == @days and result.months == @months and result.weekdays == @weekdays
+  claim if slot < @slot_count() {
+    match (result.minutes.values, result.hours.values) {
+      ([minute], [hour]) => @hours.values.size == 1 and hour * 60 + minute == slot
+      ([minute], _) => @hours.values.size != 1 and result.hours == @hours and minute == slot
+      else => false
+    }
+  }
+
   minutes = Field { values: [slot % 60], starts_with_star: false }
   if not @can_move_hour() { return Schedule { ..self, minutes } }
   Schedule { ..self, minutes, hours: Field { values: [slot / 60], starts_with_star: false } }
