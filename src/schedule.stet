@@ -158,6 +158,9 @@ pub fn Schedule.slot_count(self) -> Int {
 
 pub fn Schedule.present_slot(self) -> Slot {
   require @minutes.values.size == 1
+  claim result < @slot_count()
+  claim @moved_to(result).minutes.values == @minutes.values
+    and @moved_to(result).hours.values == @hours.values
 
   if @can_move_hour() { @hours.values[0] * 60 + @minutes.values[0] } else { @minutes.values[0] }
 }
