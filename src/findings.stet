@@ -154,7 +154,25 @@ fn effects_of(inquiry: Inquiry, change: Change) -> ChangeEffects {
   ChangeEffects { change, disturbed }
 }
 
+// Whether each change that skips or repeats some of the dates is there, with the times that were
+// due.
+spec fn has_every_change(changes: [ChangeEffects], inquiry: Inquiry) -> Bool {
+  (every change in inquiry.clock.changes {
+    every reading in inquiry.first_reading()..inquiry.end_reading() {
+      if change.disturbs(reading) {
+        any effects in changes { effects.change == change }
+      }
+    }
+  })
+    and every effects in changes {
+      inquiry.clock.changes.has(effects.change)
+        and is_exact(effects, inquiry, inquiry.first_reading(), inquiry.end_reading())
+    }
+}
+
 fn change_effects(inquiry: Inquiry) -> List<ChangeEffects> {
+  claim has_every_change(result, inquiry)
+
   inquiry.changes().map(change => effects_of(inquiry, change))
 }
 
@@ -175,20 +193,7 @@ pub fn gather(inquiry: Inquiry, limit: Size) -> Findings {
   claim result.run_counts.size == inquiry.jobs.size
   claim summarizes_all(result.collisions, overlapping(result.all_runs))
   claim result.collisions.sorted((a, b) => a.longest > b.longest)
-
-  // Each change that skips or repeats some of the dates is there, with the times that were due.
-  claim every change in inquiry.clock.changes {
-    every reading in inquiry.first_reading()..inquiry.end_reading() {
-      if change.disturbs(reading) {
-        any effects in result.changes { effects.change == change }
-      }
-    }
-  }
-
-  claim every effects in result.changes {
-    inquiry.clock.changes.has(effects.change)
-      and is_exact(effects, inquiry, inquiry.first_reading(), inquiry.end_reading())
-  }
+  claim has_every_change(result.changes, inquiry)
 
   var expansion = Expansion(inquiry), sweep = Sweep(), tally = Tally()
   range_start = expansion.range.start
@@ -223,6 +228,8 @@ pub fn gather(inquiry: Inquiry, limit: Size) -> Findings {
 pub data MoveFindings { run_counts: List<Int>, advice: Advice, changes: List<ChangeEffects> }
 
 pub fn gather_for_move(inquiry: Inquiry, move: Move) -> MoveFindings {
+  claim has_every_change(result.changes, inquiry)
+
   MoveFindings {
     run_counts: count_runs(inquiry),
     advice: moves.advise(inquiry, move),

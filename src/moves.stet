@@ -232,6 +232,30 @@ pub data Survey {
   obstacles: List<Obstacle>,  // The highest count comes first, and then the order of the jobs.
 }
 
+// Whether it has each job that isn't allowed and is ever in the way, once, and no others.
+spec fn lists_obstacles(
+  obstacles: [Obstacle],
+  inquiry: Inquiry,
+  range: Span,
+  move: Move,
+  tried: [Schedule],
+  job_count: Int,
+) -> Bool {
+  (every obstacle in obstacles {
+    obstacle.job < job_count
+      and not move.allowed.has(obstacle.job)
+      and obstacle.count > 0
+      and obstacle.count
+        == tried.count(schedule => meets(inquiry, range, move.job, schedule, obstacle.job))
+  })
+    and obstacles.all_distinct(obstacle => obstacle.job)
+    and every other in 0..job_count {
+      move.allowed.has(other)
+        or (any obstacle in obstacles { obstacle.job == other })
+        or tried.count(schedule => meets(inquiry, range, move.job, schedule, other)) == 0
+    }
+}
+
 // It takes the other jobs one by one, so that only one's starts are in memory at once.
 pub fn survey(inquiry: Inquiry, move: Move) -> Survey {
   spec range = inquiry.span()
@@ -241,10 +265,22 @@ pub fn survey(inquiry: Inquiry, move: Move) -> Survey {
     verdict == is_clear_time(inquiry, range, move, schedule.moved_to(slot))
   }
 
+  claim lists_obstacles(
+    result.obstacles,
+    inquiry,
+    range,
+    move,
+    List.filled_by(schedule.slot_count(), slot => schedule.moved_to(slot)),
+    inquiry.jobs.size,
+  )
+
   slot_count = inquiry.jobs[move.job].entry.schedule.slot_count()
   trials = List.filled_by(slot_count, slot => Trial(inquiry, move.job, slot))
   var is_clear = trials.map(trial => trial.runs_as_due(inquiry)), obstacles = List<Obstacle>()
+  spec tried = trials.map(trial => trial.schedule)
+  prove tried == List.filled_by(schedule.slot_count(), slot => schedule.moved_to(slot))
   for other in 0..inquiry.jobs.size {
+    invariant lists_obstacles(obstacles, inquiry, range, move, tried, other)
     invariant is_clear.size == slot_count
     invariant every slot, trial in trials {
       is_clear[slot]
@@ -268,7 +304,7 @@ pub data Advice { move: Move, stretches: List<Stretch>, obstacles: List<Obstacle
 
 pub fn advise(inquiry: Inquiry, move: Move) -> Advice {
   spec schedule = inquiry.jobs[move.job].entry.schedule
-  claim result.move == move
+  claim result.move == move and result.obstacles == survey(inquiry, move).obstacles
 
   // Every clear time is in exactly one stretch, and no other time is in any.
   claim every slot in 0..schedule.slot_count() {
