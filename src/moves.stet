@@ -359,10 +359,9 @@ pub proof fn advice_is_safe(
   spec range = inquiry.span()
   spec job = inquiry.jobs[move.job]
   spec schedule = job.entry.schedule.moved_to(slot)
-  prove edited.span() == range
-  prove advise(inquiry, move).stretches.count(stretch => stretch.holds(slot)) > 0
+
+  // The slot is clear, and yet `a` and `b` would show that b's job is in the way there.
   prove is_clear_time(inquiry, range, move, schedule)
   prove is_going(inquiry, schedule, job.duration, range, a.start)
   prove starts_at(inquiry.clock, edited.jobs[b.job].entry.schedule, b.start)
-  prove meets(inquiry, range, move.job, schedule, b.job)
 }

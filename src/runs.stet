@@ -20,6 +20,7 @@ fn times_of_day(schedule: Schedule) -> List<Int> {
 
   var times = List<Int>()
   for hour_index, hour in schedule.hours.values {
+    // The times so far are all before this hour, which keeps them in order.
     invariant every second in times {
       hour_index > 0 and second < (schedule.hours.values[hour_index - 1] + 1) * 3600
     }

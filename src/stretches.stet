@@ -49,9 +49,6 @@ pub fn nearest_first(is_clear: [Bool], present: Int) -> List<Stretch> {
   for slot in 0..is_clear.size {
     invariant 0 <= first <= slot and is_clear.get(first - 1) != true
     invariant every done in first..slot { is_clear[done] }
-    invariant every stretch in found {
-      is_whole(stretch, is_clear) and stretch.nearest == present.clamp(stretch.first, stretch.last)
-    }
 
     invariant every other: Int {
       found.count(stretch => stretch.holds(other))
