@@ -1,88 +1,15 @@
 // Tries a job at every time that it could be moved to, and finds those that are clear.
-import ./clock { Instant, Reading, Span }
+import ./clear_times { is_clear_time, is_going, is_steady, meets, overlaps_itself, overlaps_job }
+import ./clock { Instant, Span }
 import ./inquiry { Inquiry }
 import ./jobs { Job }
 import ./lengths { Length }
-import ./runs { Run, is_wanted, names_reading, starts_at }
+import ./runs { Run, is_wanted, starts_at }
 import ./schedule { Schedule, Slot, is_rising }
 import ./stretches { Stretch, is_nearest_first }
 
 // Both are positions in the inquiry's jobs. `allowed` is those that the moved job may overlap.
 pub data Move { job: Size, allowed: List<Size> }
-
-// Whether a run of that duration starts at `start`, and is going at some time in `span`.
-spec fn is_going(
-  inquiry: Inquiry,
-  schedule: Schedule,
-  duration: Int,
-  span: Span,
-  start: Instant,
-) -> Bool {
-  starts_at(inquiry.clock, schedule, start)
-    and max(start, span.start) < min(start + duration, span.end)
-}
-
-// Whether one of its runs that's going in the range shares some time with any run of `other`.
-spec fn overlaps_job(
-  inquiry: Inquiry,
-  range: Span,
-  schedule: Schedule,
-  duration: Int,
-  other: Job,
-) -> Bool {
-  any start: Instant {
-    is_going(inquiry, schedule, duration, range, start) and any theirs: Instant {
-      starts_at(inquiry.clock, other.entry.schedule, theirs)
-        and max(start, theirs) < min(start + duration, theirs + other.duration)
-    }
-  }
-}
-
-// The same, with any other run of its own.
-spec fn overlaps_itself(inquiry: Inquiry, range: Span, schedule: Schedule, duration: Int) -> Bool {
-  any start: Instant {
-    is_going(inquiry, schedule, duration, range, start) and any own: Instant {
-      starts_at(inquiry.clock, schedule, own)
-        and own != start
-        and max(start, own) < min(start, own) + duration
-    }
-  }
-}
-
-// Whether the job at `other` is in the way of the one at `moved`, once that has `schedule`.
-spec fn meets(inquiry: Inquiry, range: Span, moved: Size, schedule: Schedule, other: Size) -> Bool {
-  inquiry.jobs.get(moved) is some(job)
-    and inquiry.jobs.get(other) is some(their_job)
-    and if other == moved {
-      overlaps_itself(inquiry, range, schedule, job.duration)
-    } else {
-      overlaps_job(inquiry, range, schedule, job.duration, their_job)
-    }
-}
-
-spec fn starts_in_range(inquiry: Inquiry, range: Span, schedule: Schedule) -> Bool {
-  any start in range.start..range.end { starts_at(inquiry.clock, schedule, start) }
-}
-
-// Whether any of its times on the dates is skipped or repeated.
-spec fn is_disturbed(inquiry: Inquiry, schedule: Schedule) -> Bool {
-  any reading in inquiry.first_reading()..inquiry.end_reading() {
-    names_reading(schedule, reading)
-      and any change in inquiry.clock.changes { change.disturbs(reading) }
-  }
-}
-
-spec fn is_steady(inquiry: Inquiry, range: Span, schedule: Schedule) -> Bool {
-  starts_in_range(inquiry, range, schedule)
-    and (schedule.hours.values.size != 1 or not is_disturbed(inquiry, schedule))
-}
-
-// Whether the time that `schedule` moves the job to is clear.
-pub spec fn is_clear_time(inquiry: Inquiry, range: Span, move: Move, schedule: Schedule) -> Bool {
-  is_steady(inquiry, range, schedule) and every other in 0..inquiry.jobs.size {
-    move.allowed.has(other) or not meets(inquiry, range, move.job, schedule, other)
-  }
-}
 
 // The job in one slot. `starts` is those of its runs that are going in the range, in order.
 data Trial { schedule: Schedule, starts: List<Instant> }
@@ -119,7 +46,7 @@ fn Trial.new(inquiry: Inquiry, moved: Size, slot: Slot) -> Trial {
 }
 
 // Whether it starts in the range, and, if its hour can move, is never skipped or repeated there.
-fn Trial.runs_as_due(self, inquiry: Inquiry) -> Bool {
+fn Trial.runs_steadily(self, inquiry: Inquiry) -> Bool {
   claim every duration: Length {
     if @is_complete(inquiry, inquiry.span(), duration) {
       result == is_steady(inquiry, inquiry.span(), @schedule)
@@ -276,7 +203,7 @@ pub fn survey(inquiry: Inquiry, move: Move) -> Survey {
 
   slot_count = inquiry.jobs[move.job].entry.schedule.slot_count()
   trials = List.filled_by(slot_count, slot => Trial(inquiry, move.job, slot))
-  var is_clear = trials.map(trial => trial.runs_as_due(inquiry)), obstacles = List<Obstacle>()
+  var is_clear = trials.map(trial => trial.runs_steadily(inquiry)), obstacles = List<Obstacle>()
   spec tried = trials.map(trial => trial.schedule)
   prove tried == List.filled_by(schedule.slot_count(), slot => schedule.moved_to(slot))
   for other in 0..inquiry.jobs.size {
