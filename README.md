@@ -1,7 +1,8 @@
 # cronclash
 
 Expands crontab files over a date range, and explains which runs overlap, and which are skipped or
-repeated when the clocks change. It only reads the files that you name, and runs nothing.
+repeated when the clocks change. It can also find a clear time to move a job to. It only reads the
+files that you name, and runs nothing.
 
 Build it with `stet build`, and put tmp/main on your PATH as `cronclash`. Then, to see why the
 backup and the billing job ran together on a Sunday in March:
@@ -74,6 +75,39 @@ each line that sets TZ is named at the end of ASSUMPTIONS. `--limit` shortens ne
 
 It exits with 0 after any report, with 2 if it refuses its input, and with 3 if output was lost.
 
+## Finding a clear time
+`--move JOB` picks one job as `--duration` does, and lists the times that it could move to. A MOVE
+section then replaces OVERLAPS. The other sections still describe the crontabs as they are, and no
+file is changed. `--allow JOB`, which can be repeated, picks jobs that it may overlap, such as a
+poller that nothing could dodge. If that picks the moved job, it may overlap itself.
+
+    cronclash ops billing --from 2026-01-01 --to 2026-12-31 --zone Europe/Berlin \
+      --duration invoices=20m --move invoices --allow logrotate
+
+```text
+MOVE
+  billing:2  0 3 1 * 0  /opt/billing/send-invoices
+  It may overlap ops:7.
+    03:30 to 23:59  30 3 1 * 0  30m later
+    00:00 to 01:10  10 1 1 * 0  1h50m earlier
+```
+
+**A time is only clear for the dates that you give, so a year is the safer range.** A week can miss
+a monthly job, or the night when the clocks change.
+
+The job has to name just one minute. If it also names just one hour, all 1,440 times of day are
+tried. Otherwise it keeps its hours, and all 60 minutes are tried. A time is clear if, with the job
+moved there:
+- It starts at least once in the range.
+- None of its runs that are going in the range overlaps a job that isn't allowed, itself included.
+  Each run is judged over its whole length, even outside the dates.
+- None of its times in the range is skipped or repeated. This applies only if the hour can move.
+
+Each row is a whole stretch of clear start times, with both ends included, or `:10 to :20` if only
+the minute moves. Then come the schedule for its time that's nearest the present one, and how far
+that is. The nearest row is first. If no time is clear, the jobs that are in the way are listed
+instead, as in "ops:2 is in the way at 134 of 1,440 times." `--limit` and `--all` govern both lists.
+
 ## Limits
 - A comment such as `# takes 2h` is prose, and sets no duration. Its job can then get
   `--default-duration`, which the report marks as "(default)".
@@ -81,6 +115,7 @@ It exits with 0 after any report, with 2 if it refuses its input, and with 3 if 
   though it has six fields to some other schedulers.
 - `--zone` doesn't know of rules that changed after the program was built, and the report doesn't
   give the tz database's version. To get round that, give the clock by `--offset` and `--change`.
+- `--move` takes a few seconds for a year of 200 jobs, and up to about 8 MB for each year.
 
 ## How it's checked
 These parts are proved, for every input on which they return:
@@ -93,7 +128,7 @@ These parts are proved, for every input on which they return:
   gets to its first midnight, and ends just as the clock leaves its last date for good.
 - Given the parsed jobs and the clock, the runs are exactly those that are going in the range,
   including any that began before it, and each is there once. A skipped time has no run, and a
-  repeated one has two. Each job's count is of its runs that start in the range.
+  repeated one has two. Without `--move`, each job's count is of its runs that start in the range.
 - Every two of those runs that share real time are counted once, under their pair of jobs, and no
   others are. Each overlap's length is right, as is each pair's longest, and the pairs are in order
   with the longest first.
@@ -104,8 +139,15 @@ These parts are proved, for every input on which they return:
   at which each job was due in it.
 - A zone's clock has the tz database's offset at every second of the period that it's built for. The
   period that's worked out for a report holds all of its runs, and each change that skips or repeats
-  its dates or the start of one of its runs. That the command builds the clock for that very period
-  is only tested.
+  its dates or the start of one of its runs. For a move, it also holds the start of each run that
+  the moved job could meet. That the command builds the clock for that very period is only tested.
+- Given the job to move and the allowed jobs, every clear time is in exactly one stretch, and no
+  other time is in any. Each stretch is whole, and gives its own nearest time. The nearest stretch
+  is first, and the earlier wins a tie.
+- If the job is moved to any time in a stretch, then on the same clock and dates, its runs only
+  overlap those of allowed jobs.
+- The jobs that are found to be in the way are exactly those that aren't allowed and that it
+  overlaps at some time tried, and each one's count of times is right.
 
 The proofs start after the input is read, and stop before anything is worded. The rest is only
 tested: reading crontabs, dates and options, refusing what can't be read, choosing durations,
@@ -115,8 +157,13 @@ including the day field that matched, the times, "1st run" or "2nd run", and the
 inputs with no jobs. Generated sets of crontabs check that each shows up in the report, and that a
 line that sets TZ adds its note and changes nothing else.
 
-Every line of the printed report, apart from its spacing, is compared on generated crontabs with a
-model that watches the clock tick minute by minute. The model has three jobs, one or two days, up to
-four clock changes, durations from a second to over two days, and day fields such as `*/2`. Around
-the changes of seven real zones, the report is compared with one that has years more of the zone's
-history. The tz database itself is taken on trust.
+For a move, these are only tested too: picking the jobs, whether 1,440 times or 60 are tried, the
+order of the jobs in the way, the counts of runs under JOBS, and the schedule that each row prints.
+One test writes each printed schedule into a generated crontab, and reads the usual report on it.
+
+Every line of the printed report, with or without `--move` and apart from its spacing, is compared
+on generated crontabs with a model that watches the clock tick minute by minute. The model has three
+jobs, one or two days, up to four clock changes, durations from a second to over two days, and day
+fields such as `*/2`. Around the changes of seven real zones, the report without `--move` is
+compared with one that has years more of the zone's history. The tz database itself is taken on
+trust.
