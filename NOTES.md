@@ -32,7 +32,8 @@ None.
   Mondays with an odd date, and `0 0 1-31/2 * 1` runs on odd dates and on Mondays. The report says
   so wherever it matters.
 - A weekday of 7 is Sunday, as 0 is.
-- A step has to follow `*` or a range, so `5/15` is refused, and so is a range that wraps, as `22-2`.
+- A step has to follow `*` or a range, so `5/15` is refused, and so is a range that wraps, as
+  `22-2`.
 - A command whose first word is written like a time field, such as `*`, `?`, `1-5` or `2027`, is
   refused as a sixth field.
 - A file that's given twice is refused.
@@ -56,10 +57,10 @@ None.
 - An overlap is "only because the clock changed" if the same two crontab times wouldn't have
   overlapped on a steady clock, or if a repeated run meets itself.
 - `--move` is refused if it's given twice, picks no job or several, or picks one that names several
-  minutes or isn't due on any of the dates. `--allow` is refused if it picks no job, or comes without
-  `--move`. An empty JOB is refused. Each refusal names the option and the reason.
-- A job names one minute, or one hour, however that's written, so `5,5` and `*/60` count. A job whose
-  only time on the dates is skipped is still due, and can be moved.
+  minutes or isn't due on any of the dates. `--allow` is refused if it picks no job, or comes
+  without `--move`. An empty JOB is refused. Each refusal names the option and the reason.
+- A job names one minute, or one hour, however that's written, so `5,5` and `*/60` count. A job
+  whose only time on the dates is skipped is still due, and can be moved.
 - For a clear time, "starts in the range" is as in a job's count of runs, and "skipped or repeated"
   is as under CLOCK CHANGES.
 - Stretches of clear times, and distances, are on the clock face, and don't wrap around the day or
@@ -67,4 +68,5 @@ None.
 - A job is counted as in the way at each time tried at which the moved job overlaps it, even if that
   time is ruled out for another reason too. The moved job can be in its own way. The highest count
   comes first, and then the order of JOBS.
-- `--limit` doesn't shorten "It may overlap", which names each allowed job once, in the order of JOBS.
+- `--limit` doesn't shorten "It may overlap", which names each allowed job once, in the order of
+  JOBS.
