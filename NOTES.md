@@ -1,7 +1,9 @@
 # Notes
 
 ## Open questions
-None.
+- How should a crontab show up if all of its jobs are ignored? Dropping their rows, as `--ignore`
+  does, could leave it out of the report, which rule 7 forbids. For now it gets a line at the end of
+  JOBS, as in "pollers has only ignored jobs: pollers:2, pollers:4."
 
 ## Rules that must always hold
 1. A job runs at the times that its line names, and at no others. If both day fields are
@@ -24,6 +26,11 @@ None.
 11. With `--all`, every clear time is in exactly one row of MOVE, and no other time is in any.
 12. Without `--move`, nothing about moving a job affects the report. With it, every section but MOVE
     still describes the crontabs as they are.
+13. A pair with no ignored job is shown exactly as it is without `--ignore`, and those pairs keep
+    their order.
+14. The counts of the listed pairs and the number of overlaps with ignored jobs add up to all the
+    overlaps in the range.
+15. Without `--ignore`, nothing about ignoring jobs affects the report.
 
 ## Other rules
 - Variables such as `MAILTO=` are passed over, and only one that's named exactly `TZ` gets a note,
@@ -70,3 +77,11 @@ None.
   comes first, and then the order of JOBS.
 - `--limit` doesn't shorten "It may overlap", which names each allowed job once, in the order of
   JOBS.
+- `--ignore` is refused if its JOB is empty or picks no job, if no job at all would be left, or if
+  it comes with `--move`. Each refusal names the option and the reason. A job that isn't due on any
+  of the dates still counts as one that's left.
+- "Ignored jobs" comes right under the table, and counts each job once, however often it's picked.
+  The lines on crontabs with no jobs, or only ignored ones, follow it in the order given, whatever
+  `--limit` says and whatever else the report shows of them.
+- An overlap between two ignored jobs counts once. "Overlaps with ignored jobs" is left out if it's
+  0, and "None in this range." is only for a range with no overlaps at all, ignored or not.
