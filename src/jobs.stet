@@ -3,7 +3,12 @@ import ./crontab { Entry }
 import ./lengths { Length }
 import ./refusal { Refusal }
 
-pub data Job { entry: Entry, duration: Length, has_default_duration: Bool = false }
+pub data Job {
+  entry: Entry,
+  duration: Length,
+  has_default_duration: Bool = false,
+  is_ignored: Bool = false,  // It still runs, but has no row under JOBS and no pair under OVERLAPS.
+}
 
 pub fn longest_duration(jobs: [Job]) -> Int {
   claim result >= 0 and every job in jobs { job.duration <= result }
