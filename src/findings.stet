@@ -1,6 +1,7 @@
 // Goes through an inquiry's runs, and keeps what the report needs.
 import ./clock { Change, Instant, Reading, Span }
 import ./inquiry { Inquiry }
+import ./jobs { Job }
 import ./moves { Advice, Move }
 import ./overlaps { Overlap, Sweep, needs_clock_change, overlapping, shared_seconds }
 import ./runs { Expansion, Run, is_in_order, is_wanted, names_reading }
@@ -53,36 +54,66 @@ spec fn summarizes(collision: Collision, pairs: [(Run, Run)]) -> Bool {
     })
 }
 
-// Whether there's one summary for each two jobs that overlap, and none for any others.
-spec fn summarizes_all(collisions: [Collision], pairs: [(Run, Run)]) -> Bool {
-  (every collision in collisions { summarizes(collision, pairs) })
+spec fn is_ignored(jobs: [Job], index: Size) -> Bool {
+  index < jobs.size and jobs[index].is_ignored
+}
+
+spec fn has_ignored_job(jobs: [Job], pair: (Run, Run)) -> Bool {
+  is_ignored(jobs, pair.0.job) or is_ignored(jobs, pair.1.job)
+}
+
+// Whether there's one summary for each two jobs that overlap and aren't ignored, and none for any
+// others.
+spec fn summarizes_all(collisions: [Collision], pairs: [(Run, Run)], jobs: [Job]) -> Bool {
+  (every collision in collisions {
+    summarizes(collision, pairs)
+      and not is_ignored(jobs, collision.first_job)
+      and not is_ignored(jobs, collision.second_job)
+  })
     and (every pair in pairs {
-      any collision in collisions { is_between(collision, pair) }
+      has_ignored_job(jobs, pair) or any collision in collisions { is_between(collision, pair) }
     })
     and collisions.all_distinct(collision => (collision.first_job, collision.second_job))
 }
 
-// The summaries of the overlaps that have been found so far.
-type Tally { by_jobs: Map<(Size, Size), Collision>, recorded: ProofOnly<List<(Run, Run)>> }
+// The summaries of the overlaps that have been found so far. Those with an ignored job are only
+// counted, so that --all doesn't hold a poller's millions in memory.
+type Tally {
+  jobs: List<Job>,
+  by_jobs: Map<(Size, Size), Collision>,
+  ignored_count: Int,
+  recorded: ProofOnly<List<(Run, Run)>>,
+}
   claim every key, collision in @by_jobs {
-    key == (collision.first_job, collision.second_job) and summarizes(collision, @recorded)
+    key == (collision.first_job, collision.second_job)
+      and summarizes(collision, @recorded)
+      and not is_ignored(@jobs, collision.first_job)
+      and not is_ignored(@jobs, collision.second_job)
   }
   claim every pair in @recorded {
-    @by_jobs.has((min(pair.0.job, pair.1.job), max(pair.0.job, pair.1.job)))
+    has_ignored_job(@jobs, pair)
+      or @by_jobs.has((min(pair.0.job, pair.1.job), max(pair.0.job, pair.1.job)))
   }
 
-fn Tally.new() -> Tally { Tally { by_jobs: Map(), recorded: proof_only([]) } }
+fn Tally.new(take jobs: List<Job>) -> Tally {
+  Tally { jobs, by_jobs: Map(), ignored_count: 0, recorded: proof_only([]) }
+}
 
 fn Tally.record(edit self, overlap: Overlap, limit: Size) {
   claim @recorded == old @recorded + [(overlap.earlier, overlap.later)]
 
   first_job = min(overlap.earlier.job, overlap.later.job)
   second_job = max(overlap.earlier.job, overlap.later.job)
-  edit collision = @by_jobs.get_or_insert_by((first_job, second_job), () => {
-    Collision { first_job, second_job, last_start: overlap.later.start }
-  })
+  if @jobs[first_job].is_ignored or @jobs[second_job].is_ignored {
+    @ignored_count += 1
+  } else {
+    edit collision = @by_jobs.get_or_insert_by((first_job, second_job), () => {
+      Collision { first_job, second_job, last_start: overlap.later.start }
+    })
 
-  collision.record(overlap, limit)
+    collision.record(overlap, limit)
+  }
+
   @recorded = proof_only(@recorded + [(overlap.earlier, overlap.later)])
 }
 
@@ -93,7 +124,7 @@ fn Tally.record_all(edit self, found: [Overlap], limit: Size) {
 }
 
 fn Tally.longest_first(self) -> List<Collision> {
-  claim summarizes_all(result, @recorded)
+  claim summarizes_all(result, @recorded, @jobs)
   claim result.sorted((a, b) => a.longest > b.longest)
 
   var collisions = @by_jobs.values()
@@ -104,6 +135,7 @@ fn Tally.longest_first(self) -> List<Collision> {
 pub data Findings {
   run_counts: List<Int>,        // How many runs of each job start in the range.
   collisions: List<Collision>,  // Those with the longest overlaps come first.
+  ignored_count: Int,           // How many overlaps have an ignored job, and so aren't in those.
   changes: List<ChangeEffects>,
   all_runs: ProofOnly<List<Run>>,
 }
@@ -191,11 +223,11 @@ pub fn gather(inquiry: Inquiry, limit: Size) -> Findings {
 
   claim counts_starts(result.run_counts, result.all_runs, range)
   claim result.run_counts.size == inquiry.jobs.size
-  claim summarizes_all(result.collisions, overlapping(result.all_runs))
+  claim summarizes_all(result.collisions, overlapping(result.all_runs), inquiry.jobs)
   claim result.collisions.sorted((a, b) => a.longest > b.longest)
   claim has_every_change(result.changes, inquiry)
 
-  var expansion = Expansion(inquiry), sweep = Sweep(), tally = Tally()
+  var expansion = Expansion(inquiry), sweep = Sweep(), tally = Tally(inquiry.jobs)
   range_start = expansion.range.start
   var run_counts = List.filled(inquiry.jobs.size, 0)
   while expansion.next_batch() is some(batch) {
@@ -219,6 +251,7 @@ pub fn gather(inquiry: Inquiry, limit: Size) -> Findings {
   Findings {
     run_counts,
     collisions: tally.longest_first(),
+    ignored_count: tally.ignored_count,
     changes: change_effects(inquiry),
     all_runs: proof_only(sweep.seen),
   }

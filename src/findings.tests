@@ -88,3 +88,20 @@ test "a summary agrees with the full list" (world: World) {
     expect collision.listed[0] == whole[0] and collision.listed.size <= 2
   }
 }
+
+test "ignoring jobs turns their pairs into one count, and changes nothing else" (
+  world: World,
+  ignores: [Bool; 3],
+) {
+  var asked = inquiry_of(world)
+  limit = each(1, Size.largest())
+  whole = gather(asked, limit)
+  for index, is_picked in ignores { asked.jobs[index].is_ignored = is_picked }
+
+  found = gather(asked, limit)
+  expect found.collisions
+    == whole.collisions.filter(pair => not ignores[pair.first_job] and not ignores[pair.second_job])
+  expect found.collisions.sum(pair => pair.count()) + found.ignored_count
+    == world.watch().overlaps.size
+  expect found.run_counts == whole.run_counts and found.changes == whole.changes
+}
