@@ -31,6 +31,7 @@ fn jobs_section(jobs: [Job], run_counts: [Int]) -> Text {
   if jobs.is_empty() { return "JOBS\n  None.\n" }
   var rows: List<List<Text>> = [["line", "runs", "takes", "schedule", "command"]]
   for index, job in jobs {
+    if job.is_ignored { continue }
     count = run_counts[index].with_commas()
     rows.push([
       job.entry.place(),
@@ -41,7 +42,10 @@ fn jobs_section(jobs: [Job], run_counts: [Int]) -> Text {
     ])
   }
 
-  "JOBS\n" + columns(rows, 2)
+  var text = "JOBS\n" + columns(rows, 2)
+  ignored_count = jobs.count(job => job.is_ignored)
+  if ignored_count > 0 { text.add("  Ignored jobs: {ignored_count.with_commas()}\n") }
+  text
 }
 
 // An input with no jobs may be a command that failed, so the report mustn't seem to cover it.
@@ -181,8 +185,12 @@ fn collision_part(inquiry: Inquiry, collision: Collision) -> Text {
   text
 }
 
-fn overlaps_section(inquiry: Inquiry, collisions: [Collision]) -> Text {
-  parts = collisions.map(collision => collision_part(inquiry, collision))
+fn overlaps_section(inquiry: Inquiry, findings: Findings) -> Text {
+  var parts = findings.collisions.map(collision => collision_part(inquiry, collision))
+  if findings.ignored_count > 0 {
+    parts.push("  Overlaps with ignored jobs: {findings.ignored_count.with_commas()}\n")
+  }
+
   "OVERLAPS\n" + if parts.is_empty() { "  None in this range.\n" } else { parts.join("\n") }
 }
 
@@ -285,7 +293,7 @@ fn whole_report(
 
 // `limit` is the most entries that any list of recurring events shows.
 pub fn write(inquiry: Inquiry, crontabs: [Crontab], findings: Findings, limit: Size) -> Text {
-  answer = overlaps_section(inquiry, findings.collisions)
+  answer = overlaps_section(inquiry, findings)
   whole_report(inquiry, crontabs, findings.run_counts, answer, findings.changes, limit)
 }
 

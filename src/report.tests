@@ -1,8 +1,10 @@
 import ./findings
 import ./helpers { day_in_berlin }
 
+// A job is ignored if its command starts with "ignored".
 fn section(title: Str, date: Str, crontab_text: Str, limit: Size = 3) -> Text {
-  asked = day_in_berlin(date, crontab_text)
+  var asked = day_in_berlin(date, crontab_text)
+  for edit job in asked.jobs { job.is_ignored = job.entry.command.starts_with("ignored") }
   text = write(asked, [], findings.gather(asked, limit), limit)
   from_title = text[text.find_bytes(title) else panic("no such section")..]
 
@@ -90,4 +92,28 @@ test "a recurring collision is summarized, and doesn't hide one that the clock c
           tab:2  Sun 2026-03-29 03:00 +02:00 to 04:05         any day matches
         ... and 21 more (--all lists them). The last of all is at Sun 2026-03-29 23:00 +02:00.
     """
+}
+
+test "an ignored job has no row, and doesn't widen the columns" {
+  text = "0,10,20,30 * * * * ignored\n# duration: 1h\n0 2 * * * backup\n* * * * * ignored too"
+  expect section("JOBS", "2026-03-10", text) == """
+    JOBS
+      line   runs  takes  schedule   command
+      tab:3  1     1h     0 2 * * *  backup
+      Ignored jobs: 2
+    """
+}
+
+test "overlaps with ignored jobs are counted last, and are never an all-clear" {
+  poller = "# duration: 90s\n* * * * * ignored\n"
+  expect section("OVERLAPS", "2026-03-10", "{poller}0 0 1 1 * yearly")
+    == "OVERLAPS\n  Overlaps with ignored jobs: 1,440"
+  expect section("OVERLAPS", "2026-03-10", "{poller}0 2 * * * a\n0 2 * * * b")
+    .ends_with("any day matches\n\n  Overlaps with ignored jobs: 1,444")
+}
+
+test "an ignored job that overlaps nothing adds nothing to OVERLAPS" {
+  others = each("0 2 * * * a", "0 2 * * * a\n0 2 * * * b")
+  expect section("OVERLAPS", "2026-03-10", "{others}\n0 9 * * * ignored")
+    == section("OVERLAPS", "2026-03-10", others)
 }
