@@ -48,10 +48,23 @@ fn jobs_section(jobs: [Job], run_counts: [Int]) -> Text {
   text
 }
 
-// An input with no jobs may be a command that failed, so the report mustn't seem to cover it.
-fn no_jobs_notes(crontabs: [Crontab]) -> Text {
-  empty = crontabs.filter(tab => tab.entries.is_empty())
-  columns(empty.map(tab => ["{tab.name} has no jobs."]), 2)
+// Names each input that has no row under JOBS. One with no jobs may be a command that failed, so
+// the report mustn't seem to cover it.
+fn no_rows_notes(crontabs: [Crontab], jobs: [Job]) -> Text {
+  var notes = List<List<Text>>(), first_job = 0
+  for tab in crontabs {
+    // Its jobs are found by position, since a file can have the same name as standard input.
+    own_jobs = jobs[first_job..first_job + tab.entries.size]
+    first_job += tab.entries.size
+    if own_jobs.is_empty() {
+      notes.push(["{tab.name} has no jobs."])
+    } else if own_jobs.all(job => job.is_ignored) {
+      places = own_jobs.map(job => job.entry.place()).join(", ")
+      notes.push(["{tab.name} has only ignored jobs: {places}."])
+    }
+  }
+
+  columns(notes, 2)
 }
 
 fn heading(inquiry: Inquiry) -> Text {
@@ -283,7 +296,7 @@ fn whole_report(
 ) -> Text {
   sections: List<Text> = [
     heading(inquiry),
-    jobs_section(inquiry.jobs, run_counts) + no_jobs_notes(crontabs),
+    jobs_section(inquiry.jobs, run_counts) + no_rows_notes(crontabs, inquiry.jobs),
     answer,
     changes_section(inquiry, changes, limit),
     assumptions_section(inquiry.jobs) + tz_notes(crontabs),

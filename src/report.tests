@@ -1,3 +1,4 @@
+import ./crontab
 import ./findings
 import ./helpers { day_in_berlin }
 
@@ -116,4 +117,23 @@ test "an ignored job that overlaps nothing adds nothing to OVERLAPS" {
   others = each("0 2 * * * a", "0 2 * * * a\n0 2 * * * b")
   expect section("OVERLAPS", "2026-03-10", "{others}\n0 9 * * * ignored")
     == section("OVERLAPS", "2026-03-10", others)
+}
+
+test "a crontab whose jobs are all ignored still shows up, even if another has its name" {
+  crontabs = [
+    crontab.parse("stdin", "* * * * * poll\n0 2 * * * backup"),
+    crontab.parse("blank", ""),
+    crontab.parse("stdin", "* * * * * poll\n\n*/5 * * * * poll"),
+    crontab.parse("billing", "0 3 * * * invoices"),
+    crontab.parse("last", ""),
+  ]
+  timed = crontabs.flat_map(tab => tab.entries).map(entry => {
+    Job { entry, duration: 60, is_ignored: entry.command == "poll" }
+  })
+
+  expect no_rows_notes(crontabs, timed).lines() == [
+    "  blank has no jobs.",
+    "  stdin has only ignored jobs: stdin:1, stdin:3.",
+    "  last has no jobs.",
+  ]
 }
