@@ -6,6 +6,7 @@ import time { Date }
 import ./clock_options
 import ./crontab { Crontab }
 import ./findings
+import ./ignore_options
 import ./inquiry { Inquiry }
 import ./jobs
 import ./move_options
@@ -23,6 +24,7 @@ data Options {
   changes: List<Text>,  // on reaching WHEN, the clock moves to OFFSET: 2026-03-29T02:00=+02:00
   durations: List<Text>,  // how long a job takes. JOB is FILE:LINE or part of a command: backup=45m
   default_duration: Text?,  // how long a job takes if no --duration or "# duration:" comment says
+  ignores: List<Text>,  // a job to leave out of JOBS and OVERLAPS, picked as by --duration
   moves: List<Text>,  // find clear times to move a job to. Give it just once, unlike --allow
   allows: List<Text>,  // a job that the moved one may overlap. Both pick jobs as --duration does
   limit: Size = 3,  // how many to list of each recurring overlap, skip or repeat, or of MOVE's rows
@@ -42,6 +44,7 @@ Options is cli.Cli {
   changes as "--change WHEN=OFFSET",
   durations as "--duration JOB=LENGTH",
   default_duration as "--default-duration LENGTH",
+  ignores as "--ignore JOB",
   moves as "--move JOB",
   allows as "--allow JOB"
 }
@@ -95,7 +98,8 @@ fn read_inquiry(options: Options) -> (Inquiry, List<Crontab>, Move?) {
   if last_date.is_before(options.from) { fail Refusal("--to is before --from") }
   crontabs = read_crontabs(options.files)
   entries = crontabs.flat_map(tab => tab.entries)
-  timed = jobs.with_durations(entries, options.durations, options.default_duration)
+  var timed = jobs.with_durations(entries, options.durations, options.default_duration)
+  ignore_options.mark(edit timed, options.ignores, has_move: not options.moves.is_empty())
   move = move_options.choose(entries, options.moves, options.allows, options.from, last_date)
   moved_duration = if move is some(chosen) { timed[chosen.job].duration } else { 0 }
   reach = inquiry.reach(timed, options.from, last_date, moved_duration)
