@@ -401,7 +401,7 @@ type Inputs = Map<InputFile, List<InputLine>> where it.size > 0
 type Limit = Int where 0 <= it <= 6
 
 // The report on those inputs, as its lines.
-fn report_on(inputs: Inputs, limit: Limit) -> List<Text> {
+fn report_on(inputs: Inputs, limit: Limit, more_arguments: Str = "") -> List<Text> {
   var piped = "", lines = List<Text>()
   with_crontabs(() => {
     for file, contents in inputs {
@@ -410,7 +410,8 @@ fn report_on(inputs: Inputs, limit: Limit) -> List<Text> {
     }
 
     names = inputs.keys().map(file => "'{file.argument}'").join(" ")
-    ran = run_command("{names} {march_tenth} --default-duration 1m --limit {limit}", input: piped)
+    options = "{march_tenth} --default-duration 1m --limit {limit}"
+    ran = run_command("{names} {more_arguments} {options}", input: piped)
     expect ran.exit_code == 0 and ran.stderr == ""
     for line in ran.stdout.lines() { lines.push(line) }
   })
@@ -465,9 +466,12 @@ fn run_in_world(world: World, options: Str, crontab_text: Str) -> CommandResult 
   run_command("{files} {dates} {clock_arguments} {options}", input: crontab_text)
 }
 
-fn expect_model_report(world: World, limit: Int, move: ModelMove? = none) {
+fn ignoring(ignored: [Int]) -> Text { ignored.map(job => "--ignore job{job}").join(" ") }
+
+fn expect_model_report(world: World, limit: Int, move: ModelMove? = none, ignored: List<Int> = []) {
   with_crontabs(() => {
-    ran = run_in_world(world, "--limit {limit} {move?.options() else ""}", world.crontab())
+    options = "--limit {limit} {move?.options() else ""} {ignoring(ignored)}"
+    ran = run_in_world(world, options, world.crontab())
     if move is some(asked) and not model_move.is_due(world, asked) {
       expect ran == refused([
         "--move job{asked.job}: stdin:{2 * asked.job + 3} isn't due on any of these dates",
@@ -479,7 +483,7 @@ fn expect_model_report(world: World, limit: Int, move: ModelMove? = none) {
     printed = ran.stdout.lines()
       .filter(line => not line.is_empty())
       .map(line => line.words().list().join(" "))
-    expect printed == model_report.expected_lines(world, limit, move)
+    expect printed == model_report.expected_lines(world, limit, move, ignored)
   })
 }
 
@@ -489,7 +493,7 @@ test "every line of the report is the model's" (world: World, limit: Limit) with
 
 // Generated jobs are often not due. These run all night, and their day fields match in a different
 // way on each day, so that a reason for the wrong date shows.
-test "so is the report on a busy night, for each clock and date" with scenarios {
+fn busy_jobs() -> [ModelJob; 3] {
   either = ModelJob {
     minutes: :ends,
     hours: :night,
@@ -499,13 +503,21 @@ test "so is the report on a busy night, for each clock and date" with scenarios 
     takes: :just_over,
   }
 
-  busy = [
+  [
     either,
     ModelJob { ..either, minutes: :halves, days: :star, weekdays: :star, takes: :half_hour },
     ModelJob { ..either, minutes: :zero, days: :odd, weekdays: :stepped, takes: :long },
   ]
+}
+
+test "so is the report on a busy night, for each clock and date" with scenarios {
   expect_model_report(
-    World { jobs: busy, clock: each(ModelClock.all), first_day: each(1, 2, 3), more_days: 0 },
+    World {
+      jobs: busy_jobs(),
+      clock: each(ModelClock.all),
+      first_day: each(1, 2, 3),
+      more_days: 0,
+    },
     6,
   )
 }
@@ -1090,4 +1102,92 @@ test "the lines on crontabs with no rows come after the count of ignored jobs" w
 
 test "the help has --ignore" with scenarios {
   with_crontabs(() => { expect run_command("--help").stdout.contains("--ignore JOB") })
+}
+
+type JobIndex = Int where 0 <= it < 3
+
+// Two picks, which may be the same, always leave one of the model's three jobs.
+test "every line of the report with ignored jobs is the model's" (
+  world: World,
+  first: JobIndex,
+  second: JobIndex,
+  limit: Limit,
+) with scenarios {
+  expect_model_report(world, limit, ignored: [first, second])
+}
+
+// The number of overlaps in one paragraph of OVERLAPS.
+fn overlaps_in(paragraph: Str) -> Int {
+  count = match paragraph.lines()[0].replace(",", "").words().list() {
+    ["None", ..] => 0
+    ["Overlaps", "with", "ignored", "jobs:", digits] => digits.to_int()
+    [_, "and", _, "overlap", word, ..] | [_, "runs", "into", _, _, _, _, word, ..] => if word
+        == "once" {
+      1
+    } else {
+      word.to_int()
+    }
+    else => none
+  }
+
+  count else panic("the paragraph has no count")
+}
+
+// The report's heading, the paragraphs of OVERLAPS, and the sections after that.
+fn taken_apart(report_text: Str) -> (Text, List<Text>, Text) {
+  (top, some(rest)) = report_text.cut_text("\nOVERLAPS\n") else panic("no OVERLAPS")
+  (middle, some(end)) = rest.cut_text("\n\nCLOCK CHANGES\n") else panic("no CLOCK CHANGES")
+  (top.lines()[0], middle.split_text("\n\n").map(paragraph => "{paragraph}"), end)
+}
+
+// Compares the program's reports with and without --ignore. This doesn't use the model's rules.
+fn expect_only_ignored_pairs_go(world: World, ignored: JobIndex, limit: Limit) {
+  with_crontabs(() => {
+    (heading, paragraphs, end) =
+      taken_apart(run_in_world(world, "--limit {limit}", world.crontab()).stdout)
+    (new_heading, new_paragraphs, new_end) = taken_apart(
+      run_in_world(world, "--limit {limit} --ignore job{ignored}", world.crontab()).stdout
+    )
+    expect new_heading == heading and new_end == end
+    expect new_paragraphs.filter(text => not text.starts_with("  Overlaps with ignored jobs"))
+      == paragraphs.filter(text => not text.contains("job{ignored}"))
+    expect new_paragraphs.sum(text => overlaps_in(text))
+      == paragraphs.sum(text => overlaps_in(text))
+  })
+}
+
+test "--ignore leaves the other pairs as they were, and loses no overlap from the counts" (
+  world: World,
+  ignored: JobIndex,
+  limit: Limit,
+) with scenarios {
+  expect_only_ignored_pairs_go(world, ignored, limit)
+}
+
+test "the same goes for a busy night, on each clock" with scenarios {
+  world = World { jobs: busy_jobs(), clock: each(ModelClock.all), first_day: 2, more_days: 0 }
+  expect_only_ignored_pairs_go(world, each(0, 1, 2), 3)
+}
+
+test "every crontab shows up under JOBS, whichever of its jobs are ignored" (
+  inputs: Inputs,
+  limit: Limit,
+) with scenarios {
+  // With ops and billing, there's always a job to ignore and one that's left.
+  var arguments = "ops billing --ignore billing"
+  if inputs.any((_, contents) => contents.has(:hourly)) { arguments.add(" --ignore sync") }
+  sections = report_on(inputs, limit, arguments).split_where(line => line.is_empty()).list()
+  for file, contents in inputs {
+    job_lines = contents.filter(line => line.is_job)
+    start = if job_lines.is_empty() {
+      "  {file.shown} has no jobs."
+    } else if job_lines.all(line => line is :hourly) {
+      "  {file.shown} has only ignored jobs: {file.shown}:"
+    } else {
+      "  {file.shown}:"
+    }
+
+    naming_it = sections[1].filter(line => line.starts_with("  {file.shown}"))
+    expect not naming_it.is_empty() and naming_it.all(line => line.starts_with(start))
+  }
 }

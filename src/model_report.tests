@@ -123,12 +123,24 @@ fn group_lines(world: World, group: [ModelOverlap], limit: Int) -> List<Text> {
   lines
 }
 
-fn overlap_lines(world: World, overlaps: [ModelOverlap], limit: Int) -> List<Text> {
+fn overlap_lines(world: World, overlaps: [ModelOverlap], limit: Int, ignored: [Int]) -> List<Text> {
   if overlaps.is_empty() { return ["None in this range."] }
   groups = overlaps.group_by(overlap => jobs_of(overlap)).values()
-  groups
-    .sorted_by(group => (-longest(group), jobs_of(group[0])))
-    .flat_map(group => group_lines(world, group, limit))
+  var lines = List<Text>(), dropped = 0
+  for group in groups.sorted_by(group => (-longest(group), jobs_of(group[0]))) {
+    (a, b) = jobs_of(group[0])
+    if ignored.has(a) or ignored.has(b) {
+      dropped += group.size
+    } else {
+      lines.append(group_lines(world, group, limit))
+    }
+  }
+
+  if dropped > 0 {
+    lines.push("Overlaps with ignored jobs: {dropped.with_commas()}")
+  }
+
+  lines
 }
 
 fn shortened(lines: [Text], limit: Int) -> List<Text> {
@@ -261,21 +273,23 @@ fn assumption_lines(world: World) -> List<Text> {
 }
 
 // The report's lines, without the blank ones.
-pub fn expected_lines(world: World, limit: Int, move: ModelMove?) -> List<Text> {
+pub fn expected_lines(world: World, limit: Int, move: ModelMove?, ignored: [Int]) -> List<Text> {
   watched = world.watch()
   var lines: List<Text> = [heading(world), "JOBS", "line runs takes schedule command"]
   for index, job in world.jobs {
+    if ignored.has(index) { continue }
     takes = length_text(job.seconds())
     lines.push("{place(index)} {watched.run_counts[index]} {takes} {job.fields()} job{index}")
   }
 
+  if not ignored.is_empty() { lines.push("Ignored jobs: {Set.of(ignored).size}") }
   if world.has_placeholder { lines.push("placeholder has no jobs.") }
   if move is some(asked) {
     lines.push("MOVE")
     lines.append(move_lines(world, asked, limit))
   } else {
     lines.push("OVERLAPS")
-    lines.append(overlap_lines(world, watched.overlaps, limit))
+    lines.append(overlap_lines(world, watched.overlaps, limit, ignored))
   }
 
   lines.push("CLOCK CHANGES")
