@@ -60,6 +60,14 @@ expect_text out 'busy:1 and busy:2 overlap 525,600 times, for up to 30s'
 expect_text out 'busy:1 and busy:6 overlap 3,650 times, for up to 30s.'
 expect_text out 'busy:6 and busy:7 overlap 365 times, for up to 4m.'
 
+# The same year without its pollers. They meet each other in 10 pairs at each of 525,600 minutes,
+# and each of the 5 meets each of 87,600 daily runs 10 times.
+"$PROGRAM" busy --from 2026-01-01 --to 2026-12-31 --zone Europe/Berlin \
+  --duration poll=30s --duration daily=10m --ignore poll --all > out
+expect_text out '  Ignored jobs: 5'
+expect_text out 'busy:6 and busy:7 overlap 365 times, for up to 4m.'
+expect_text out '  Overlaps with ignored jobs: 9,636,000'
+
 # A move among 200 jobs for a year. There are 52 million runs, and far too many overlaps to pair up.
 for n in $(seq 199); do echo "* 0-11 * * * poll$n"; done > mornings
 echo '30 2 * * * backup' >> mornings
