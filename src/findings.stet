@@ -54,6 +54,10 @@ spec fn summarizes(collision: Collision, pairs: [(Run, Run)]) -> Bool {
     })
 }
 
+spec fn total(collision: Collision) -> Int {
+  collision.ordinary_count + collision.due_to_clock_count
+}
+
 spec fn is_ignored(jobs: [Job], index: Size) -> Bool {
   index < jobs.size and jobs[index].is_ignored
 }
@@ -94,6 +98,8 @@ type Tally {
     has_ignored_job(@jobs, pair)
       or @by_jobs.has((min(pair.0.job, pair.1.job), max(pair.0.job, pair.1.job)))
   }
+  claim @ignored_count == @recorded.count(pair => has_ignored_job(@jobs, pair))
+  claim @by_jobs.values().sum(collision => total(collision)) + @ignored_count == @recorded.size
 
 fn Tally.new(take jobs: List<Job>) -> Tally {
   Tally { jobs, by_jobs: Map(), ignored_count: 0, recorded: proof_only([]) }
@@ -125,6 +131,7 @@ fn Tally.record_all(edit self, found: [Overlap], limit: Size) {
 
 fn Tally.longest_first(self) -> List<Collision> {
   claim summarizes_all(result, @recorded, @jobs)
+  claim result.sum(collision => total(collision)) + @ignored_count == @recorded.size
   claim result.sorted((a, b) => a.longest > b.longest)
 
   var collisions = @by_jobs.values()
@@ -226,6 +233,12 @@ pub fn gather(inquiry: Inquiry, limit: Size) -> Findings {
   claim summarizes_all(result.collisions, overlapping(result.all_runs), inquiry.jobs)
   claim result.collisions.sorted((a, b) => a.longest > b.longest)
   claim has_every_change(result.changes, inquiry)
+  claim result.ignored_count
+    == overlapping(result.all_runs).count(pair => has_ignored_job(inquiry.jobs, pair))
+
+  // Whichever jobs are ignored, no overlap is lost or counted twice.
+  claim result.collisions.sum(collision => total(collision)) + result.ignored_count
+    == overlapping(result.all_runs).size
 
   var expansion = Expansion(inquiry), sweep = Sweep(), tally = Tally(inquiry.jobs)
   range_start = expansion.range.start
