@@ -2,8 +2,9 @@
 
 ## Open questions
 - How should a crontab show up if all of its jobs are ignored? Dropping their rows, as `--ignore`
-  does, could leave it out of the report, which rule 7 forbids. For now it gets a line at the end of
-  JOBS, as in "pollers has only ignored jobs: pollers:2, pollers:4."
+  does, could leave it out of the report, which rule 7 forbids. For now, unless one of its jobs is
+  under CLOCK CHANGES, it gets a line at the end of JOBS, as in "pollers has only ignored jobs:
+  pollers:2, pollers:4."
 
 ## Rules that must always hold
 1. A job runs at the times that its line names, and at no others. If both day fields are
@@ -82,6 +83,6 @@
   of the dates still counts as one that's left.
 - "Ignored jobs" comes right under the table, and counts each job once, however often it's picked.
   The lines on crontabs with no jobs, or only ignored ones, follow it in the order given, whatever
-  `--limit` says and whatever else the report shows of them.
+  `--limit` says. A note on TZ doesn't stand in for such a line.
 - An overlap between two ignored jobs counts once. "Overlaps with ignored jobs" is left out if it's
   0, and "None in this range." is only for a range with no overlaps at all, ignored or not.

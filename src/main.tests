@@ -1100,6 +1100,18 @@ test "the lines on crontabs with no rows come after the count of ignored jobs" w
   })
 }
 
+test "a crontab of ignored jobs needs no line if CLOCK CHANGES shows one of them" with scenarios {
+  night = "--from {each("2026-03-29", "2026-10-25")} --zone Europe/Berlin --limit {each(0, 3)}"
+  with_crontabs(() => {
+    write_file("ops", nightly)
+    write_file("pollers", "0 9 * * * poll-mail\n30 2 * * * poll-queue\n")
+    write_file("daytime", "0 10 * * * poll-news\n")
+    printed = run_command("ops pollers daytime {night} --default-duration 1m --ignore poll").stdout
+    expect printed.contains("  Ignored jobs: 3\n  daytime has only ignored jobs: daytime:1.\n\n")
+    expect printed.contains("    pollers:2  30 2 * * *  poll-queue\n")
+  })
+}
+
 test "the help has --ignore" with scenarios {
   with_crontabs(() => { expect run_command("--help").stdout.contains("--ignore JOB") })
 }

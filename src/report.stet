@@ -48,18 +48,23 @@ fn jobs_section(jobs: [Job], run_counts: [Int]) -> Text {
   text
 }
 
-// Names each input that has no row under JOBS. One with no jobs may be a command that failed, so
-// the report mustn't seem to cover it.
-fn no_rows_notes(crontabs: [Crontab], jobs: [Job]) -> Text {
+// Names each input that has no row under JOBS or CLOCK CHANGES. One with no jobs may be a command
+// that failed, so the report mustn't seem to cover it.
+fn no_rows_notes(crontabs: [Crontab], jobs: [Job], changes: [ChangeEffects]) -> Text {
+  var has_row = jobs.map(job => not job.is_ignored)
+  for effects in changes {
+    for disturbed in effects.disturbed { has_row[disturbed.job] = true }
+  }
+
   var notes = List<List<Text>>(), first_job = 0
   for tab in crontabs {
     // Its jobs are found by position, since a file can have the same name as standard input.
-    own_jobs = jobs[first_job..first_job + tab.entries.size]
+    is_shown = has_row[first_job..first_job + tab.entries.size].has(true)
     first_job += tab.entries.size
-    if own_jobs.is_empty() {
+    if tab.entries.is_empty() {
       notes.push(["{tab.name} has no jobs."])
-    } else if own_jobs.all(job => job.is_ignored) {
-      places = own_jobs.map(job => job.entry.place()).join(", ")
+    } else if not is_shown {
+      places = tab.entries.map(entry => entry.place()).join(", ")
       notes.push(["{tab.name} has only ignored jobs: {places}."])
     }
   }
@@ -296,7 +301,7 @@ fn whole_report(
 ) -> Text {
   sections: List<Text> = [
     heading(inquiry),
-    jobs_section(inquiry.jobs, run_counts) + no_rows_notes(crontabs, inquiry.jobs),
+    jobs_section(inquiry.jobs, run_counts) + no_rows_notes(crontabs, inquiry.jobs, changes),
     answer,
     changes_section(inquiry, changes, limit),
     assumptions_section(inquiry.jobs) + tz_notes(crontabs),

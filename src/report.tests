@@ -131,7 +131,7 @@ test "a crontab whose jobs are all ignored still shows up, even if another has i
     Job { entry, duration: 60, is_ignored: entry.command == "poll" }
   })
 
-  expect no_rows_notes(crontabs, timed).lines() == [
+  expect no_rows_notes(crontabs, timed, []).lines() == [
     "  blank has no jobs.",
     "  stdin has only ignored jobs: stdin:1, stdin:3.",
     "  last has no jobs.",
