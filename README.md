@@ -75,6 +75,25 @@ each line that sets TZ is named at the end of ASSUMPTIONS. `--limit` shortens ne
 
 It exits with 0 after any report, with 2 if it refuses its input, and with 3 if output was lost.
 
+## Ignoring jobs
+A heartbeat or a poller overlaps everything. `--ignore JOB`, which can be repeated, picks jobs as
+`--duration` does, and drops their rows from JOBS and every pair that has one from OVERLAPS:
+
+    crontab -l | cronclash - --from 2026-03-01 --to 2026-03-31 --zone Europe/Berlin \
+      --default-duration 1m --ignore heartbeat --ignore poll-queue
+
+What's dropped is still counted, as in "Ignored jobs: 2" under the table, and "Overlaps with ignored
+jobs: 25,893" at the end of OVERLAPS if there are any. So "None in this range." still means no
+overlaps at all. The other pairs are shown as usual, and neither `--all` nor `--limit` changes
+what's ignored.
+
+An ignored job still needs a duration, and its skipped and repeated runs are still under CLOCK
+CHANGES. If the report would show none of a crontab's jobs, it's named at the end of JOBS, as in
+"pollers has only ignored jobs: pollers:2, pollers:4."
+
+`--ignore` is refused if its JOB is empty or picks no job, if no job at all would be left, or if it
+comes with `--move`, which has `--allow` for this.
+
 ## Finding a clear time
 `--move JOB` picks one job as `--duration` does, and lists the times that it could move to. A MOVE
 section then replaces OVERLAPS. The other sections still describe the crontabs as they are, and no
@@ -129,9 +148,10 @@ These parts are proved, for every input on which they return:
 - Given the parsed jobs and the clock, the runs are exactly those that are going in the range,
   including any that began before it, and each is there once. A skipped time has no run, and a
   repeated one has two. Without `--move`, each job's count is of its runs that start in the range.
-- Every two of those runs that share real time are counted once, under their pair of jobs, and no
-  others are. Each overlap's length is right, as is each pair's longest, and the pairs are in order
-  with the longest first.
+- Every two of those runs that share real time are counted once, and no others are. Given the jobs
+  to ignore, they count as an overlap with ignored jobs if either job is ignored, and otherwise
+  under their pair of jobs. Those counts add up to all the overlaps. Each overlap's length is right,
+  as is each pair's longest, and the pairs are in order with the longest first.
 - An overlap is judged to be "only because the clock changed" exactly when the same two crontab
   times wouldn't have overlapped on a steady clock, or a repeated run meets itself. Each pair's
   count of those is right.
@@ -161,9 +181,12 @@ For a move, these are only tested too: picking the jobs, whether 1,440 times or 
 order of the jobs in the way, the counts of runs under JOBS, and the schedule that each row prints.
 One test writes each printed schedule into a generated crontab, and reads the usual report on it.
 
-Every line of the printed report, with or without `--move` and apart from its spacing, is compared
-on generated crontabs with a model that watches the clock tick minute by minute. The model has three
-jobs, one or two days, up to four clock changes, durations from a second to over two days, and day
-fields such as `*/2`. Around the changes of seven real zones, the report without `--move` is
+For `--ignore`, picking the jobs and counting them are only tested. So is that the other pairs list
+the same overlaps and keep their order in a tie, by comparing generated reports with and without it.
+
+Every line of the printed report, with `--move`, `--ignore` or neither, and apart from its spacing,
+is compared on generated crontabs with a model that watches the clock tick minute by minute. It has
+three jobs, one or two days, up to four clock changes, durations from a second to over two days, and
+day fields such as `*/2`. Around the changes of seven real zones, the report without `--move` is
 compared with one that has years more of the zone's history. The tz database itself is taken on
 trust.
