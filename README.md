@@ -137,56 +137,67 @@ instead, as in "ops:2 is in the way at 134 of 1,440 times." `--limit` and `--all
 - `--move` takes a few seconds for a year of 200 jobs, and up to about 8 MB for each year.
 
 ## How it's checked
-These parts are proved, for every input on which they return:
-- A list of numbers, ranges and steps is expanded into exactly the values that it names. Reading
-  that list from the line is only tested.
-- A job is due on exactly the days that the day rule gives, and the record of which day fields
-  matched is right. On those days it's due at exactly its hours and minutes.
-- A local time is found at all the real instants when the clock shows it, and no others. So it's
-  called skipped or repeated only if it is. The range in real time starts just as the clock first
-  gets to its first midnight, and ends just as the clock leaves its last date for good.
-- Given the parsed jobs and the clock, the runs are exactly those that are going in the range,
-  including any that began before it, and each is there once. A skipped time has no run, and a
-  repeated one has two. Without `--move`, each job's count is of its runs that start in the range.
-- Every two of those runs that share real time are counted once, and no others are. Given the jobs
-  to ignore, they count as an overlap with ignored jobs if either job is ignored, and otherwise
-  under their pair of jobs. Those counts add up to all the overlaps. Each overlap's length is right,
-  as is each pair's longest, and the pairs are in order with the longest first.
-- An overlap is judged to be "only because the clock changed" exactly when the same two crontab
-  times wouldn't have overlapped on a steady clock, or a repeated run meets itself. Each pair's
-  count of those is right.
-- Each change that skips or repeats some of the dates is found, with exactly the times in the range
-  at which each job was due in it.
-- A zone's clock has the tz database's offset at every second of the period that it's built for. The
-  period that's worked out for a report holds all of its runs, and each change that skips or repeats
-  its dates or the start of one of its runs. For a move, it also holds the start of each run that
-  the moved job could meet. That the command builds the clock for that very period is only tested.
-- Given the job to move and the allowed jobs, every clear time is in exactly one stretch, and no
-  other time is in any. Each stretch is whole, and gives its own nearest time. The nearest stretch
-  is first, and the earlier wins a tie.
-- If the job is moved to any time in a stretch, then on the same clock and dates, its runs only
-  overlap those of allowed jobs.
-- The jobs that are found to be in the way are exactly those that aren't allowed and that it
-  overlaps at some time tried, and each one's count of times is right.
+### Proved
+The proofs take the jobs, their durations, the dates and the clock as given, along with the jobs to
+ignore, move or allow. They say that an answer is right, and not that there always is one, or how
+soon.
 
-The proofs start after the input is read, and stop before anything is worded. The rest is only
-tested: reading crontabs, dates and options, refusing what can't be read, choosing durations,
-building a clock from `--offset` and `--change`, choosing which entries a summary lists, counting
-those that it leaves out, listing a skipped or repeated time just once, and all that's printed,
-including the day field that matched, the times, "1st run" or "2nd run", and the notes on TZ and on
-inputs with no jobs. Generated sets of crontabs check that each shows up in the report, and that a
-line that sets TZ adds its note and changes nothing else.
+**When jobs run**
+- A field's numbers, ranges and steps give exactly the values that they name.
+- A job is due on exactly the days that its month and day fields give, at exactly its hours and
+  minutes. The day fields that are found to match are those that do.
+- The range starts when the clock first gets to your first date, and ends when it leaves your last
+  date for good.
+- Every run that's going in the range is found once, even if it began earlier, and no other run is.
+  A skipped time has no run, and a repeated one has two.
+- Without `--move`, each job's count is the number of its runs that start in the range.
 
-For a move, these are only tested too: picking the jobs, whether 1,440 times or 60 are tried, the
-order of the jobs in the way, the counts of runs under JOBS, and the schedule that each row prints.
-One test writes each printed schedule into a generated crontab, and reads the usual report on it.
+**Overlaps**
+- Every two of those runs that are going at the same real time are counted once, and no others are.
+- An overlap counts as one with ignored jobs if either job is ignored, and otherwise under its pair
+  of jobs. Those counts add up to all the overlaps.
+- Each overlap's length is right, and so is each pair's longest. The pair with the longest is first.
+- An overlap is "only because the clock changed" exactly when the same two crontab times wouldn't
+  have overlapped on a steady clock, or a repeated run meets itself. Each pair's count of those is
+  right.
 
-For `--ignore`, picking the jobs and counting them are only tested. So is that the other pairs list
-the same overlaps and keep their order in a tie, by comparing generated reports with and without it.
+**Clock changes**
+- A local time is found to be skipped if the clock never shows it, and repeated if it shows it
+  twice, and in no other case.
+- Every change that skips or repeats time on your dates is found, with exactly the times on those
+  dates at which each job was due in it.
+- With `--zone`, the clock agrees with the tz database at every second of your dates and of a margin
+  around them. The margin is wide enough for every run and change that the report needs, with or
+  without `--move`. That the command really uses that margin is only tested.
 
-Every line of the printed report, with `--move`, `--ignore` or neither, and apart from its spacing,
-is compared on generated crontabs with a model that watches the clock tick minute by minute. It has
-three jobs, one or two days, up to four clock changes, durations from a second to over two days, and
-day fields such as `*/2`. Around the changes of seven real zones, the report without `--move` is
-compared with one that has years more of the zone's history. The tz database itself is taken on
-trust.
+**Moving a job**
+- Of the times that are tried, every clear one is in exactly one stretch, and no other is in any.
+- No stretch could be longer, and each gives its time that's nearest the present one. The nearest
+  stretch is first, and the earlier wins a tie.
+- If you move the job to any time in a stretch, it only overlaps allowed jobs on those dates.
+- The jobs in the way are exactly those that aren't allowed and that it overlaps at some time tried.
+  Each one's count of times is right.
+
+### Only tested
+- **Reading your input:** crontabs, dates and options, and refusing what can't be read. That
+  includes choosing durations, which jobs a JOB picks, and the clock from `--offset` and `--change`.
+- **Printing the answers:** passing them to the report, and all of its text, including the times,
+  the day field that matched, "1st run" or "2nd run", the count of ignored jobs, and the notes on TZ
+  and on crontabs with no rows.
+- **Summaries:** which entries are listed, how many are left out, when a pair's last overlap is, and
+  that a skipped or repeated time is listed just once.
+- **With `--move`:** whether 1,440 times or 60 are tried, the order of the jobs in the way, the
+  counts of runs under JOBS, and the schedule that each row prints.
+- **With `--ignore`:** that the other pairs list the same overlaps as without it, and keep their
+  order in a tie.
+
+The main test compares every line of the report, apart from its spacing, with a model that watches
+the clock tick minute by minute. It does so with `--move`, with `--ignore` and with neither. Its
+generated crontabs have three jobs, durations from a second to over two days, and day fields such as
+`*/2`. They run for one or two days, with up to four clock changes.
+
+Other tests on generated crontabs check that each shows up in the report, that a line that sets TZ
+only adds its note, that `--ignore` leaves the other pairs alone, and that a job that's given a
+schedule from MOVE only overlaps allowed jobs. Around the changes of seven real zones, the report
+without `--move` is compared with one that has years more of the zone's history. The tz database
+itself is taken on trust.
