@@ -70,3 +70,78 @@ Each of these was tried, and does what README.md or NOTES.md says, or falls outs
 - A folder, a named pipe, input and output that stall for over a minute, and the report fed back in.
 - A year of 5,000 daily jobs, 5,000 `--duration` options, and 1.6 million lines from `--all`.
 - One run was stopped unfinished after 10 minutes: a daily job that takes 700000d. No user has one.
+
+## 2027-01-06, second review, at 5038eda
+Two more bugs, both small and rare. The code is as it was for the review above, so that review's two
+are still open. No wrong time, day reason or summary was found in a report.
+
+### Bugs, worst first
+**3. A miswritten duration that starts with no digit can be taken for prose, and give an all-clear.**
+
+    printf '# duration .5 hours\n0 1 * * * backup\n15 1 * * * billing\n' > ops
+    cronclash ops --from 2026-01-01 --zone UTC --default-duration 1m
+
+- Right answer: exit 2, as for `# duration 0.5 hours` and `# duration .5h`. NOTES.md says that a
+  comment that starts with "duration" and then a length or a number "is either read or refused,
+  whatever follows". This is a length: `# duration: .5 hours` gives 30m, and the two jobs overlap.
+- What it did: it gave the backup "1m (default)", printed "None in this range." and exited with 0.
+- `# duration .5h, usually` and `# duration PT30M, usually` are passed over too, though
+  `# duration 30m, usually` is refused.
+
+**4. Two different crontabs are refused as one, if they're edited while the command waits.**
+
+    echo '0 1 * * * backup' > ops
+    echo '0 2 * * * invoices' > billing
+    (sleep 1; sed -i 's/^0/5/' ops billing; echo '0 3 * * * sync') |
+      cronclash ops - billing --from 2026-01-01 --zone UTC --default-duration 1m
+
+- Right answer: a report on three jobs. Each file was given once, and they were never the same file.
+  The pipe stands for a slow `crontab -l` from another machine, and the edit for a deployment.
+- What it did: it printed "billing was given twice" and exited with 2, five times out of five on
+  ext4. Running it again with no edit gives the report.
+
+### For the owner to decide
+Each of these was tried, and does what README.md or NOTES.md says, or falls outside them.
+- **A run that starts on the last date can collide after midnight, unreported.** With
+  `30 23 * * 0 backup` for 2h and `0 0 * * 1 billing`, the report on Sunday 2026-01-04 says "None in
+  this range." That's SPEC.md's own question about last Sunday. `--move` judges the whole run.
+- **Text picks a job by the comment after its command.** `--duration poller=5s` overrides the
+  `# duration: 2h` of `backup # pause the poller first`, and its overlap with billing vanishes.
+  `--ignore poller` hides it too.
+- **Text that's copied from the report can miss a job.** A tab is shown as a space, but doesn't match
+  one. If only one of two `root backup …` lines has a tab there, `--duration 'root backup=2h'` leaves
+  that one at the default, and it can seem clear.
+- **A FILE:LINE without folders can pick the wrong file, even if both have jobs.** Given `./root` and
+  `web1/root`, with line 2 of the first commented out, `--duration root:2=1m` shortens web1/root:2
+  and hides its overlap. It's refused if the first is given as `root`. The harm is that of bug 1.
+- **An overlap can be blamed on a change that the report doesn't show.** In Berlin on 2026-03-30,
+  `0 1 * * 0` for 24h meets `30 1 * * 1` "only because the clock changed", and CLOCK CHANGES says
+  "None in this range." Only the offsets show the change of the day before.
+- **A command that only resembles a duration comment is refused,** as is
+  `echo "run # duration: $SECONDS" >> log`. The crontab has to be edited to get a report.
+- **`--zone EST` has no daylight saving time,** so `30 2 * * *` isn't skipped on 2026-03-08. It's
+  what `date` prints in New York in winter, and there's no warning.
+- **Nothing bounds a report's size.** `--limit` doesn't shorten the list of pairs, so one day of
+  1,000 midnight jobs prints 143 MB. With `--all`, a year of five jobs that run every minute takes
+  2 GB of memory at 30s each, and over 7 GB at 90s.
+
+Three points in the first review's list were already settled by the ticket in e42aa83: `# takes 2h`,
+`0 0 2 * * MON run`, and the tz database's version.
+
+### What was tried
+- The printed text, where the first review compared counts. For 3,000 random crontabs, every line
+  above ASSUMPTIONS matched a separate model in Python, apart from spacing. That covers times, day
+  reasons, 1st and 2nd runs, what's listed or left out, and the last overlap, with `--limit`,
+  `--all` and `--ignore`.
+- Those used `--offset` with up to four `--change` options in any order, from a minute to a day in
+  size. Their dates were around leap days and new years, from 1900 to 2100.
+- The same crontabs without `--ignore`, against the program from before that option (322688d). The
+  output was identical, with and without `--move`.
+- 893 schedules that MOVE printed, each written back into its crontab. None overlapped anything, and
+  JOBS was the same with `--move` as without.
+- Standard input as a terminal, a socket, a non-blocking pipe, half read and closed. Links that
+  dangle, loop or are followed by `..`. Files that are cut short, padded with zeros or in UTF-16,
+  and files named `stdin`, `-x` or with invalid bytes. Values that start with a dash, and the first
+  and last dates that are allowed.
+- `--move` for a year of 200 jobs (2 s), a year of 5,000 (41 s) and 50 years of two (11 s). A year
+  of a job that runs every minute and takes a day (12 s), and 4,990 `--ignore` options (7 s).
