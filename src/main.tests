@@ -1286,3 +1286,25 @@ test "the warnings come last whatever the limit, and not for a job that's ignore
       == with_assumptions(expected)
   })
 }
+
+// At midnight, one of these has just ended, one has a second left, and one is from the day before.
+// One of the clocks jumps over a whole date, so that its range ends as it starts.
+test "the warnings are the model's for runs around the end of the range, on each clock and date"
+    with scenarios {
+  late = ModelJob {
+    minutes: :zero,
+    hours: :night,
+    days: :star,
+    months: :star,
+    weekdays: :star,
+    takes: :hour,
+  }
+
+  jobs = [
+    late,
+    ModelJob { ..late, takes: :just_over },
+    ModelJob { ..late, hours: :two, weekdays: :stepped, takes: :two_days },
+  ]
+  world = World { jobs, clock: each(ModelClock.all), first_day: each(1, 2, 3), more_days: 0 }
+  expect_model_report(world, 0)
+}

@@ -184,6 +184,17 @@ pub fn World.watch(self) -> Watched {
   watched
 }
 
+// Whether the job has a run that starts before the range ends, and ends after it.
+pub fn World.is_still_going(self, job: Int) -> Bool {
+  last = ticks.last_where(tick => @reading(tick) <= @last_minute())
+    else panic("the model's clock starts before the range")
+  ticks.any(tick => {
+    tick <= last
+      and tick * 60 + @jobs[job].seconds() > (last + 1) * 60
+      and @jobs[job].is_due(@reading(tick))
+  })
+}
+
 // The rest is the world as the program is told of it.
 
 pub fn date_text(minute: Int) -> Text {

@@ -143,6 +143,12 @@ fn overlap_lines(world: World, overlaps: [ModelOverlap], limit: Int, ignored: [I
   lines
 }
 
+fn still_going_lines(world: World, ignored: [Int]) -> List<Text> {
+  warning = "is still going when the range ends. A later --to would show any overlaps after that."
+  going = [0, 1, 2].filter(job => not ignored.has(job) and world.is_still_going(job))
+  going.map(job => "{place(job)} {warning}")
+}
+
 fn shortened(lines: [Text], limit: Int) -> List<Text> {
   var listed = copy lines.first_items(limit)
   if lines.size > limit {
@@ -290,6 +296,7 @@ pub fn expected_lines(world: World, limit: Int, move: ModelMove?, ignored: [Int]
   } else {
     lines.push("OVERLAPS")
     lines.append(overlap_lines(world, watched.overlaps, limit, ignored))
+    lines.append(still_going_lines(world, ignored))
   }
 
   lines.push("CLOCK CHANGES")
