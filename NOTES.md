@@ -32,6 +32,8 @@
 14. The counts of the listed pairs and the number of overlaps with ignored jobs add up to all the
     overlaps in the range.
 15. Without `--ignore`, nothing about ignoring jobs affects the report.
+16. Without `--move`, I'm told of every job that's still going when my range ends, unless I ignored
+    it.
 
 ## Other rules
 - Variables such as `MAILTO=` are passed over, and only one that's named exactly `TZ` gets a note,
@@ -60,6 +62,8 @@
   `--move`, they reach further back by the moved job's duration.
 - In real time, the range goes from when the clock first shows its first date until it last shows
   its last date. An overlap counts if any of it is in the range, and its whole length is shown.
+- A job is still going when the range ends if one of its runs starts before that instant and ends
+  after it. That holds even if the clock jumps over all of the dates, so that the range is empty.
 - A job's count of runs is those that start in the range. A skipped run isn't counted, and a
   repeated one counts twice.
 - An overlap is "only because the clock changed" if the same two crontab times wouldn't have

@@ -67,6 +67,14 @@ three overlaps, and also the first three that happened only because the clock ch
 repeated runs are listed three to a job for each change. `--limit N` changes the three, and `--all`
 lists everything, which is held in memory until it's printed. To look at one day, narrow the dates.
 
+An overlap that begins after the last date isn't counted. So OVERLAPS ends with a warning for each
+job with a run that starts before the range ends, and ends after it:
+
+    ops:2 is still going when the range ends. A later --to would show any overlaps after that.
+
+They're in the order of JOBS, and `--limit` doesn't shorten them. An ignored job gets none, and MOVE
+has none.
+
 An input with no jobs, such as a placeholder or a `crontab -l` that failed, is named at the end of
 JOBS, as in "stdin has no jobs." A job that doesn't run in the range still counts as a job.
 
@@ -151,6 +159,8 @@ soon.
 - Every run that's going in the range is found once, even if it began earlier, and no other run is.
   A skipped time has no run, and a repeated one has two.
 - Without `--move`, each job's count is the number of its runs that start in the range.
+- Without `--move`, the jobs that are found to be still going are exactly those that aren't ignored,
+  and have a run that starts before the range ends and ends after it.
 
 **Overlaps**
 - Every two of those runs that are going at the same real time are counted once, and no others are.

@@ -4,7 +4,7 @@ import ./inquiry { Inquiry }
 import ./jobs { Job }
 import ./moves { Advice, Move }
 import ./overlaps { Overlap, Sweep, needs_clock_change, overlapping, shared_seconds }
-import ./runs { Expansion, Run, is_in_order, is_wanted, names_reading }
+import ./runs { Expansion, Run, is_in_order, is_wanted, names_reading, starts_at }
 
 // The times in the range at which one job was due, and which one change skipped or repeated.
 pub data Disturbed { job: Size, readings: List<Reading> }
@@ -143,6 +143,7 @@ pub data Findings {
   run_counts: List<Int>,        // How many runs of each job start in the range.
   collisions: List<Collision>,  // Those with the longest overlaps come first.
   ignored_count: Int,           // How many overlaps have an ignored job, and so aren't in those.
+  is_still_going: List<Bool>,   // For each job, whether it outlasts the range and isn't ignored.
   changes: List<ChangeEffects>,
   all_runs: ProofOnly<List<Run>>,
 }
@@ -221,6 +222,27 @@ fn count_runs(inquiry: Inquiry) -> List<Int> {
   inquiry.jobs.map(job => runs.starts_in(inquiry.clock, job.entry.schedule, range).size)
 }
 
+// Whether one of the job's runs starts before `end`, and ends after it.
+spec fn runs_past(inquiry: Inquiry, job: Job, end: Instant) -> Bool {
+  any start: Instant {
+    starts_at(inquiry.clock, job.entry.schedule, start) and start < end < start + job.duration
+  }
+}
+
+// It doesn't go by the range's own runs, since there are none if the clock jumps over all of it.
+fn is_going_at_end(inquiry: Inquiry, job: Job) -> Bool {
+  claim result == runs_past(inquiry, job, inquiry.span().end)
+
+  end = inquiry.span().end
+  too_late = Span { start: end - job.duration + 1, end }
+  starts = runs.starts_in(inquiry.clock, job.entry.schedule, too_late)
+  prove if starts.first() is some(start) {
+    starts.has(start) and starts_at(inquiry.clock, job.entry.schedule, start)
+  }
+
+  not starts.is_empty()
+}
+
 pub fn gather(inquiry: Inquiry, limit: Size) -> Findings {
   spec range = inquiry.span()
 
@@ -239,6 +261,11 @@ pub fn gather(inquiry: Inquiry, limit: Size) -> Findings {
   // Whichever jobs are ignored, no overlap is lost or counted twice.
   claim result.collisions.sum(collision => total(collision)) + result.ignored_count
     == overlapping(result.all_runs).size
+
+  claim result.is_still_going.size == inquiry.jobs.size
+  claim every index, job in inquiry.jobs {
+    result.is_still_going[index] == (not job.is_ignored and runs_past(inquiry, job, range.end))
+  }
 
   var expansion = Expansion(inquiry), sweep = Sweep(), tally = Tally(inquiry.jobs)
   range_start = expansion.range.start
@@ -265,6 +292,7 @@ pub fn gather(inquiry: Inquiry, limit: Size) -> Findings {
     run_counts,
     collisions: tally.longest_first(),
     ignored_count: tally.ignored_count,
+    is_still_going: inquiry.jobs.map(job => not job.is_ignored and is_going_at_end(inquiry, job)),
     changes: change_effects(inquiry),
     all_runs: proof_only(sweep.seen),
   }

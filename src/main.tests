@@ -987,6 +987,8 @@ test "a job that's picked twice is ignored once, and --all doesn't list its over
 
       Overlaps with ignored jobs: 3,976
 
+      ops:10 {still_going}
+
     CLOCK CHANGES
       None in this range.
 
@@ -1145,11 +1147,12 @@ fn overlaps_in(paragraph: Str) -> Int {
   count else panic("the paragraph has no count")
 }
 
-// The report's heading, the paragraphs of OVERLAPS, and the sections after that.
+// The report's heading, the paragraphs of OVERLAPS that count overlaps, and the later sections.
 fn taken_apart(report_text: Str) -> (Text, List<Text>, Text) {
   (top, some(rest)) = report_text.cut_text("\nOVERLAPS\n") else panic("no OVERLAPS")
   (middle, some(end)) = rest.cut_text("\n\nCLOCK CHANGES\n") else panic("no CLOCK CHANGES")
-  (top.lines()[0], middle.split_text("\n\n").map(paragraph => "{paragraph}"), end)
+  paragraphs = middle.split_text("\n\n").map(paragraph => "{paragraph}")
+  (top.lines()[0], paragraphs.filter(paragraph => not paragraph.ends_with(still_going)), end)
 }
 
 // Compares the program's reports with and without --ignore. This doesn't use the model's rules.
@@ -1307,4 +1310,12 @@ test "the warnings are the model's for runs around the end of the range, on each
   ]
   world = World { jobs, clock: each(ModelClock.all), first_day: each(1, 2, 3), more_days: 0 }
   expect_model_report(world, 0)
+}
+
+test "a warning can't send controls to the terminal" with scenarios {
+  with_crontabs(() => {
+    write_file("a\u{1b}b", "0 23 * * * backup\n")
+    expect run_command("'a\u{1b}b' {march_tenth} --default-duration 2h").stdout
+      .contains("\n\n  a\u{fffd}b:1 {still_going}\n\n")
+  })
 }

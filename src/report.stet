@@ -203,13 +203,28 @@ fn collision_part(inquiry: Inquiry, collision: Collision) -> Text {
   text
 }
 
+fn still_going_notes(jobs: [Job], is_still_going: [Bool]) -> Text {
+  note = "is still going when the range ends. A later --to would show any overlaps after that."
+  var notes = List<List<Text>>()
+  for index, job in jobs {
+    if is_still_going[index] { notes.push(["{job.entry.place()} {note}"]) }
+  }
+
+  columns(notes, 2)
+}
+
 fn overlaps_section(inquiry: Inquiry, findings: Findings) -> Text {
   var parts = findings.collisions.map(collision => collision_part(inquiry, collision))
   if findings.ignored_count > 0 {
     parts.push("  Overlaps with ignored jobs: {findings.ignored_count.with_commas()}\n")
   }
 
-  "OVERLAPS\n" + if parts.is_empty() { "  None in this range.\n" } else { parts.join("\n") }
+  if parts.is_empty() { parts.push("  None in this range.\n") }
+  if findings.is_still_going.has(true) {
+    parts.push(still_going_notes(inquiry.jobs, findings.is_still_going))
+  }
+
+  "OVERLAPS\n" + parts.join("\n")
 }
 
 fn slot_text(entry: Entry, slot: Int) -> Text {

@@ -92,6 +92,8 @@ test "a recurring collision is summarized, and doesn't hide one that the clock c
           tab:2  Sun 2026-03-29 01:00 +01:00 to 03:05 +02:00  any day matches
           tab:2  Sun 2026-03-29 03:00 +02:00 to 04:05         any day matches
         ... and 21 more (--all lists them). The last of all is at Sun 2026-03-29 23:00 +02:00.
+
+      tab:2 is still going when the range ends. A later --to would show any overlaps after that.
     """
 }
 
