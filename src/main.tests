@@ -1319,3 +1319,41 @@ test "a warning can't send controls to the terminal" with scenarios {
       .contains("\n\n  a\u{fffd}b:1 {still_going}\n\n")
   })
 }
+
+const colliding = "# duration: 2h\n0 1 * * * backup\n# duration: 10m\n0 2 * * * billing\n"
+const retired = "# retired\n# 0 1 * * * ping\n"
+const new_year = "--from 2026-01-01 --zone UTC"
+
+test "a line of a crontab with no jobs isn't looked for in another folder" with scenarios {
+  with_crontabs(() => {
+    write_file("ops", retired)
+    write_file("old/ops", colliding)
+    expect run_command("ops old/ops {new_year} --duration ops:2=1m")
+      == refused(["--duration ops:2=1m: there's no job on that line"])
+  })
+}
+
+test "a FILE that could be two crontabs is refused, though only one has a job on that line"
+    with scenarios {
+  arguments = "./root web1/root {new_year}"
+  reason = "this could be ./root:2 or web1/root:2: give the file's folders too"
+  with_crontabs(() => {
+    write_file("root", "{retired}# duration: 1m\n0 9 * * * mail\n")
+    write_file("web1/root", colliding)
+    expect run_command("{arguments} --duration root:2=1m")
+      == refused(["--duration root:2: {reason}"])
+    expect run_command("{arguments} --move billing --allow root:2")
+      == refused(["--allow root:2: {reason}"])
+  })
+}
+
+test "a line of an empty crontab isn't looked for in the commands" with scenarios {
+  with_crontabs(() => {
+    write_file("db", "")
+    write_file("ops", colliding.replace("backup", "dump db:5432"))
+    expect run_command("db ops {new_year} --duration db:5=1m")
+      == refused(["--duration db:5=1m: there's no job on that line"])
+    expect run_command("db ops {new_year} --ignore db:5")
+      == refused(["--ignore db:5: there's no job on that line"])
+  })
+}
