@@ -52,43 +52,3 @@ test "an option that can't be read is refused" {
   expect problems(["backup=0s"]) == ["--duration backup=0s: {lengths.advice}"]
   expect problems([], "5") == ["--default-duration 5: {lengths.advice}"]
 }
-
-// Each of these names ends like some other, and any command could be taken for any FILE:LINE.
-table File | path: Str {
-  top      | "tab"
-  web      | "web/tab"
-  db       | "db/tab"
-  old_web  | "old/web/tab"
-}
-
-type LineNumber = Int where 1 <= it <= 2
-
-test "a FILE:LINE sets the one job that it can mean, or else is refused" (
-  job_lines: Map<File, LineNumber>,
-  named: File,
-  line: LineNumber,
-) {
-  command = File.all.map(file => "{file.path}:1 {file.path}:2").join(" ")
-  var entries = List<Entry>()
-  for file, number in job_lines {
-    entries.append(crontab.parse(file.path, "{"\n".repeat(number - 1)}0 0 * * * {command}").entries)
-  }
-
-  // The name means the file that was given by that name, or failing that, those in other folders.
-  meant = job_lines.keys().filter(file => match named {
-    _ if job_lines.has(named) => file == named
-    :top => true
-    :web => file == :old_web
-    :db | :old_web => false
-  })
-
-  if meant.is_empty() { return }  // Then it's just part of a command.
-  places = meant.filter(file => job_lines.get(file) == line).map(file => "{file.path}:{line}")
-  settings: List<Text> = ["{named.path}:{line}=5m"]
-  if places.size == 1 {
-    set = with_durations(entries, settings, "1m").filter(job => not job.has_default_duration)
-    expect set.map(job => job.entry.place()) == places
-  } else {
-    expect with_durations(entries, settings, "1m") fails Refusal { .. }
-  }
-}

@@ -1357,3 +1357,79 @@ test "a line of an empty crontab isn't looked for in the commands" with scenario
       == refused(["--ignore db:5: there's no job on that line"])
   })
 }
+
+// Each of these names ends like some other, and two are shown alike.
+table Namesake | argument: Str | shown: Str {
+  top          | "tab"         | "tab"
+  web          | "web/tab"     | "web/tab"
+  db           | "./db/tab"    | "./db/tab"
+  old_web      | "old/web/tab" | "old/web/tab"
+  longer       | "crontab"     | "crontab"
+  piped        | "-"           | "stdin"
+  like_piped   | "stdin"       | "stdin"
+}
+
+table PickingOption | prefix: Str             | suffix: Str {
+  duration          | "--duration"            | "=5m"
+  ignore            | "--ignore"              | ""
+  allow             | "--move anchor --allow" | ""
+  move              | "--move"                | ""
+}
+
+// Which of the jobs at `places` the report shows the option to have picked.
+fn PickingOption.picked(self, report_text: Str, places: [Text]) -> List<Text> {
+  rows = report_text.split_text("\n\n").list()[1].lines()
+  places.filter(place => match self {
+    :duration => rows.any(row => row.starts_with("  {place} ") and row.contains(" 5m "))
+    :ignore => not rows.any(row => row.starts_with("  {place} "))
+    :allow => report_text.contains("\n  It may overlap {place}.\n")
+    :move => report_text.contains("\nMOVE\n  {place} ")
+  })
+}
+
+type LineNumber = Int where 1 <= it <= 2
+
+// `given` says which of each crontab's two lines have jobs.
+test "in any option, a FILE:LINE picks the job on that line of the crontab named, or is refused" (
+  given: Map<Namesake, [Bool; 2]>,
+  named: Namesake,
+  line: LineNumber,
+  option: PickingOption,
+) with scenarios {
+  // The name means the crontabs that have it, or failing that, those that add folders to it.
+  var meant = given.keys().filter(file => file.shown == named.shown)
+  if meant.is_empty() {
+    meant =
+      given.keys().filter(file => (named, file) is (:top, :web | :db | :old_web) | (:web, :old_web))
+  }
+
+  expected: List<Text> = match meant {
+    [] => ["decoy:1"]
+    [file] if given.get(file) is some(has_job) and has_job[line - 1] => ["{file.shown}:{line}"]
+    else => []
+  }
+
+  with_crontabs(() => {
+    every_place = Namesake.all.map(file => "{file.shown}:1 {file.shown}:2").join(" ")
+    write_file("decoy", "0 * * * * echo {every_place}\n0 * * * * anchor\n")
+    var piped = "", places: List<Text> = ["decoy:1", "decoy:2"]
+    for file, has_job in given {
+      text = has_job.map(is_job => if is_job { "0 * * * * run" } else { "# off" }).join("\n")
+      if file is :piped { piped = text } else { write_file(file.argument, text) }
+      for index, is_job in has_job {
+        if is_job { places.push("{file.shown}:{index + 1}") }
+      }
+    }
+
+    names = given.keys().map(file => file.argument).join(" ")
+    picking = "{option.prefix} {named.shown}:{line}{option.suffix}"
+    ran = run_command("{names} decoy {new_year} --default-duration 1m {picking}", input: piped)
+    if expected.is_empty() {
+      expect ran.exit_code == 2 and ran.stdout == ""
+      expect meant.size == 1
+        or ran.stderr.contains(meant.map(file => "{file.shown}:{line}").join(" or "))
+    } else {
+      expect ran.exit_code == 0 and option.picked(ran.stdout, places) == expected
+    }
+  })
+}
