@@ -34,6 +34,7 @@
 15. Without `--ignore`, nothing about ignoring jobs affects the report.
 16. Without `--move`, I'm told of every job that's still going when my range ends, unless I ignored
     it.
+17. If FILE names one of my crontabs, FILE:LINE picks the job on that line of it, or is refused.
 
 ## Other rules
 - Variables such as `MAILTO=` are passed over, and only one that's named exactly `TZ` gets a note,
@@ -48,9 +49,8 @@
   refused as a sixth field.
 - A file that's given twice is refused.
 - A `--duration` that ends up setting no job's duration is refused.
-- A FILE:LINE sets just one job, and isn't looked for in the commands if FILE names a crontab that
-  has jobs. It may leave out the file's folders, but a file that was given by that very name comes
-  first, and it's refused if it could still mean two jobs.
+- In FILE:LINE, standard input's name is `stdin`. If a file was given by that name too, it could be
+  either, and is refused. LINE is any run of digits, and with anything else JOB is just text.
 - A comment that starts with "duration" and then a colon, a length or a number is either read or
   refused, whatever follows. So `# duration 2h`, `# duration=120`, `## duration: 2h` and one after a
   command are refused. Any other wording is just a comment.

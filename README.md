@@ -54,6 +54,10 @@ A run that began earlier counts if it's still going.
 2. A comment such as `# duration: 45m` on the line just above it. One anywhere else is refused.
 3. `--default-duration LENGTH`.
 
+In any option, FILE is the crontab that you gave by that very name, or failing that, the one that
+adds folders to it, whatever they hold. FILE:LINE is refused if that could be several crontabs, or
+if there's no job on that line. It's only looked for in the commands if FILE names no crontab.
+
 **The clock.** Give `--zone`, which uses a built-in copy of the tz database, or describe the clock
 yourself. `--offset` is its offset before the earliest change, and each `--change` says what the
 clock reads just as it's changed, and its new offset:

@@ -8,10 +8,9 @@ const sample = """
 
 // The places of the jobs that end up ignored.
 fn ignored(ignore_texts: List<Text>, has_move: Bool = false) -> List<Text> {
-  entries =
-    crontab.parse("a/tab", sample).entries + crontab.parse("b/tab", "0 0 31 2 * never").entries
-  var timed = jobs.with_durations(entries, [], "1m")
-  mark(edit timed, ignore_texts, has_move)
+  crontabs = [crontab.parse("a/tab", sample), crontab.parse("b/tab", "0 0 31 2 * never")]
+  var timed = jobs.with_durations(crontabs, [], "1m")
+  mark(edit timed, crontabs, ignore_texts, has_move)
   timed.filter(job => job.is_ignored).map(job => job.entry.place())
 }
 
@@ -21,14 +20,14 @@ fn problem(ignore_texts: List<Text>, has_move: Bool = false) -> Text {
 }
 
 test "jobs are picked by their lines or their commands, any number of times" {
-  expect ignored([each("a/tab:2", "tab:2", "queue")]) == ["a/tab:2"]
-  expect ignored(["never", "poll", "tab:2", "poll"]) == ["a/tab:1", "a/tab:2", "b/tab:1"]
+  expect ignored([each("a/tab:2", "queue")]) == ["a/tab:2"]
+  expect ignored(["never", "poll", "a/tab:2", "poll"]) == ["a/tab:1", "a/tab:2", "b/tab:1"]
 }
 
 test "without --ignore nothing is ignored or refused, even with a move or no jobs" {
   expect ignored([], each(false, true)).is_empty()
   var no_jobs = List<Job>()
-  mark(edit no_jobs, [], false)
+  mark(edit no_jobs, [], [], false)
   expect no_jobs.is_empty()
 }
 
@@ -36,9 +35,10 @@ test "each --ignore has to pick a job" {
   expect problem(["poll", ""]) == "--ignore: JOB is empty: expected FILE:LINE or part of a command"
   expect problem(["poll", "nope"])
     == "--ignore nope: no job has that FILE:LINE, or that text in its command"
-  expect problem(["tab:4"]) == "--ignore tab:4: there's no job on that line"
-  expect problem(["tab:1"])
-    == "--ignore tab:1: this could be a/tab:1 or b/tab:1: give the file's folders too"
+  expect problem(["a/tab:4"]) == "--ignore a/tab:4: there's no job on that line"
+  line = each(1, 2, 4)
+  expect problem(["tab:{line}"])
+    == "--ignore tab:{line}: this could be a/tab:{line} or b/tab:{line}: give the file's folders too"
 }
 
 test "a job has to be left, though it needn't ever be due" {

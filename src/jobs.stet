@@ -1,5 +1,5 @@
 // Picks jobs as the options name them, and gives each crontab entry its usual duration.
-import ./crontab { Entry }
+import ./crontab { Crontab, Entry }
 import ./lengths { Length }
 import ./refusal { Refusal }
 
@@ -16,8 +16,9 @@ pub fn longest_duration(jobs: [Job]) -> Int {
   jobs.map(job => job.duration).max() else 0
 }
 
-// What the JOB in an option such as `--duration JOB=LENGTH` stands for.
-type Selector = line(file_name: Text, line_number: Int) | command_part(Text)
+// What the JOB in an option such as `--duration JOB=LENGTH` stands for. A line's number is none if
+// it's too large for any file.
+type Selector = line(file_name: Text, line_number: Int?) | command_part(Text)
 
 fn Selector.selects(self, entry: Entry) -> Bool {
   match self {
@@ -34,45 +35,46 @@ fn Selector.why_no_job(self) -> Str {
   }
 }
 
-// The jobs in the file that was given as `name`, or failing that, in those that add folders to it.
-fn entries_in(name: Str, entries: [Entry]) -> List<Entry> {
-  exact = entries.filter(entry => entry.file_name == name)
-  if exact.is_empty() {
-    entries.filter(entry => entry.file_name.ends_with("/{name}"))
-  } else {
-    exact
-  }
+// The given names that are `name` itself, or failing that, those that add folders to it.
+fn names_meant(name: Str, given: [Text]) -> List<Text> {
+  exact = given.filter(other => other == name)
+  if exact.is_empty() { given.filter(other => other.ends_with("/{name}")) } else { exact }
 }
 
-// A FILE:LINE means just one job. It's never looked for in the commands, where db:5 would find the
+// Only the crontabs' names decide what a FILE:LINE means, so that editing one can't send an option
+// to another. If FILE names any, it's never looked for in the commands, where db:5 would find the
 // address db:5432.
-fn parse_selector(option: Str, text: Str, entries: [Entry]) -> Selector {
+fn parse_selector(option: Str, text: Str, crontabs: [Crontab]) -> Selector {
   (name, some(digits)) = text.cut_last(':') else return :command_part(text)
-  line_number = digits.parse_digits(10) else return :command_part(text)
-  in_file = entries_in(name, entries)
-  if in_file.is_empty() { return :command_part(text) }
+  if digits.is_empty() or not digits.bytes.all(byte => byte.is_digit()) {
+    return :command_part(text)
+  }
 
-  match in_file.filter(entry => entry.line_number == line_number) {
-    [] => :line(name, line_number)
-    [entry] => :line(entry.file_name, line_number)
+  match names_meant(name, crontabs.map(tab => tab.name)) {
+    [] => :command_part(text)
+    [file_name] => :line(file_name, digits.parse_digits(10))
     several => {
-      places = several.map(entry => entry.place()).join(" or ")
+      places = several.map(file_name => "{file_name}:{digits}").join(" or ")
       fail Refusal("{option} {text}: this could be {places}: give the file's folders too")
     }
   }
 }
 
-// The positions of the entries that `text`, which is `option`'s JOB, picks. There's at least one.
-pub fn pick(option: Str, text: Str, entries: [Entry]) -> List<Size> {
+// The jobs that `text`, which is `option`'s JOB, picks, as positions among all the crontabs'
+// entries. There's at least one.
+pub fn pick(option: Str, text: Str, crontabs: [Crontab]) -> List<Size> {
   // It would be found in every command.
   if text.is_empty() {
     fail Refusal("{option}: JOB is empty: expected FILE:LINE or part of a command")
   }
 
-  selector = parse_selector(option, text, entries)
-  var picked = List<Size>()
-  for index, entry in entries {
-    if selector.selects(entry) { picked.push(index) }
+  selector = parse_selector(option, text, crontabs)
+  var picked = List<Size>(), position = 0
+  for tab in crontabs {
+    for entry in tab.entries {
+      if selector.selects(entry) { picked.push(position) }
+      position += 1
+    }
   }
 
   if picked.is_empty() { fail Refusal("{option} {text}: {selector.why_no_job()}") }
@@ -82,20 +84,25 @@ pub fn pick(option: Str, text: Str, entries: [Entry]) -> List<Size> {
 // One use of `--duration JOB=LENGTH`.
 data Setting { selector: Selector, duration: Length }
 
-fn parse_setting(text: Str, entries: [Entry]) -> Setting {
+fn parse_setting(text: Str, crontabs: [Crontab]) -> Setting {
   // A command may have an = of its own, but a length can't.
   (job, length) = text.cut_last('=')
   if length is some(written) and not job.is_empty() {
     duration = lengths.parse(written) else fail Refusal("--duration {text}: {lengths.advice}")
-    return Setting { selector: parse_selector("--duration", job, entries), duration }
+    return Setting { selector: parse_selector("--duration", job, crontabs), duration }
   }
 
   fail Refusal("--duration {text}: expected JOB=LENGTH, as in backup=45m or crontab:12=45m")
 }
 
 // A job takes the last setting that selects it, or else its comment, or else the default.
-pub fn with_durations(entries: [Entry], setting_texts: [Text], default_text: Text?) -> List<Job> {
-  settings = setting_texts.map(text => parse_setting(text, entries))
+pub fn with_durations(
+  crontabs: [Crontab],
+  setting_texts: [Text],
+  default_text: Text?,
+) -> List<Job> {
+  entries = crontabs.flat_map(tab => tab.entries)
+  settings = setting_texts.map(text => parse_setting(text, crontabs))
   default = default_text.map(text => {
     lengths.parse(text) else fail Refusal("--default-duration {text}: {lengths.advice}")
   })

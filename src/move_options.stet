@@ -1,15 +1,16 @@
 // Reads which job is to be moved, and which jobs it may overlap.
 import time { Date }
 import ./clock { day_seconds }
-import ./crontab { Entry }
+import ./crontab { Crontab }
 import ./jobs
 import ./moves { Move }
 import ./readings
 import ./refusal { Refusal }
 import ./runs
 
-fn moved_job(entries: [Entry], text: Str, first_date: Date, last_date: Date) -> Size {
-  picked = jobs.pick("--move", text, entries)
+fn moved_job(crontabs: [Crontab], text: Str, first_date: Date, last_date: Date) -> Size {
+  entries = crontabs.flat_map(tab => tab.entries)
+  picked = jobs.pick("--move", text, crontabs)
   if picked.size > 1 {
     places = picked.map(index => entries[index].place()).join(", ")
     fail Refusal("--move {text}: this picks several jobs ({places}): give one job's FILE:LINE")
@@ -30,7 +31,7 @@ fn moved_job(entries: [Entry], text: Str, first_date: Date, last_date: Date) -> 
 
 // It's none if no move was asked for.
 pub fn choose(
-  entries: [Entry],
+  crontabs: [Crontab],
   move_texts: [Text],
   allow_texts: [Text],
   first_date: Date,
@@ -45,8 +46,8 @@ pub fn choose(
     return none
   }
 
-  job = moved_job(entries, move_texts[0], first_date, last_date)
-  var allowed = allow_texts.flat_map(text => jobs.pick("--allow", text, entries)).sorted()
+  job = moved_job(crontabs, move_texts[0], first_date, last_date)
+  var allowed = allow_texts.flat_map(text => jobs.pick("--allow", text, crontabs)).sorted()
   allowed.dedup()
   Move { job, allowed }
 }

@@ -9,9 +9,9 @@ const sample = """
 
 // The range is a Saturday and a Sunday.
 fn chosen(move_texts: List<Text>, allow_texts: List<Text> = [], text: Str = sample) -> Move? {
-  entries = crontab.parse("a/tab", text).entries + crontab.parse("b/tab", "0 0 * * * sync").entries
+  crontabs = [crontab.parse("a/tab", text), crontab.parse("b/tab", "0 0 * * * sync")]
   saturday = Date { year: 2026, month: 1, day: 3 }
-  choose(entries, move_texts, allow_texts, saturday, Date { ..saturday, day: 4 })
+  choose(crontabs, move_texts, allow_texts, saturday, Date { ..saturday, day: 4 })
 }
 
 fn problem(move_texts: List<Text>, allow_texts: List<Text> = []) -> Text {
@@ -20,12 +20,12 @@ fn problem(move_texts: List<Text>, allow_texts: List<Text> = []) -> Text {
 }
 
 test "a job is picked by its line or its command" {
-  expect chosen([each("a/tab:2", "tab:2", "--full")]) == Move { job: 1, allowed: [] }
+  expect chosen([each("a/tab:2", "--full")]) == Move { job: 1, allowed: [] }
   expect chosen([]) is none
 }
 
 test "each allowed job is there once, in order, and may be the moved one" {
-  expect chosen(["quick"], ["sync", "db:5432", "backup", "tab:2"])
+  expect chosen(["quick"], ["sync", "db:5432", "backup", "a/tab:2"])
     == Move { job: 0, allowed: [0, 1, 2, 4] }
 }
 
@@ -38,9 +38,10 @@ test "--move has to pick one job that can be moved" {
   expect problem(["quick", "quick"]) == "--move was given twice: move one job at a time"
   expect problem([""]) == "--move: JOB is empty: expected FILE:LINE or part of a command"
   expect problem(["nope"]) == "--move nope: no job has that FILE:LINE, or that text in its command"
-  expect problem(["tab:5"]) == "--move tab:5: there's no job on that line"
-  expect problem(["tab:1"])
-    == "--move tab:1: this could be a/tab:1 or b/tab:1: give the file's folders too"
+  expect problem(["a/tab:5"]) == "--move a/tab:5: there's no job on that line"
+  line = each(1, 2, 5)
+  expect problem(["tab:{line}"])
+    == "--move tab:{line}: this could be a/tab:{line} or b/tab:{line}: give the file's folders too"
   expect problem(["backup"])
     == "--move backup: this picks several jobs (a/tab:1, a/tab:2): give one job's FILE:LINE"
   expect problem(["poll"]) == "--move poll: a/tab:3 names several minutes, so it can't be moved"
