@@ -1433,3 +1433,12 @@ test "in any option, a FILE:LINE picks the job on that line of the crontab named
     }
   })
 }
+
+test "a miswritten duration that starts with no digit stops the report" with scenarios {
+  comment = each("# duration .5 hours", "# duration PT30M, usually", "# duration – 2h")
+  with_crontabs(() => {
+    write_file("ops", "{comment}\n0 1 * * * backup\n15 1 * * * billing\n")
+    expect run_command("ops {new_year} --default-duration 1m")
+      == refused(["ops:1: write \"# duration: LENGTH\" on a line of its own, above the job"])
+  })
+}
