@@ -88,6 +88,34 @@ test "however a comment gives a duration, its job gets it or the line is refused
   expect tab.entries.map(entry => entry.noted_duration) == [some(7200)]
 }
 
+const marks = "!\"#$%&'()*+,-./:;<=>?@[\\]^`\{|}~–—…«≈→：\u{fffd}"
+
+test "whatever the punctuation, \"duration\" and then a word with a digit is never passed over" {
+  mark = each(marks.char_list())
+  gap = each("{mark}", " {mark}", "{mark} ", " {mark} _{mark}\t", "\u{a0}{mark}\u{2009}")
+  word = each("2h?", ".5", "PT30M,", "ca.2h", "x9y", "２h")
+  opening = each("# duration", "##Duration", "0 1 * * * a # DURATION")
+  found = problems("{opening}{gap}{word}{each("", " usually")}\n0 4 * * * b")
+  expect found.size == 1 and found[0].contains("duration")
+}
+
+test "a digit in a later word, or after a longer word than \"duration\", is prose" {
+  mark = each(marks.replace(":", "").char_list())
+  comment = each(
+    "duration {mark}",
+    "duration {mark} about 2h",
+    "duration about{mark}\u{a0}2h",
+    "durations{mark} 2h",
+    "duration_limit{mark}2h",
+    "takes {mark} 2h",
+  )
+  expect parse("tab", "# {comment}\n0 4 * * * b").entries[0].noted_duration is none
+}
+
+test "a length that's joined to \"duration\" is refused too" {
+  expect problems("# duration{each("2h", "PT2H", "PT2H#12")}\n0 4 * * * b").size == 1
+}
+
 test "a variable that moves a job's start is refused, wherever and however it's set" {
   name = each("CRON_TZ", "RANDOM_DELAY")
   line = each("{name}=30", "\t{name} = \"30\"", "{name}=")
