@@ -53,7 +53,11 @@
   either, and is refused. LINE is any run of digits, and with anything else JOB is just text.
 - A comment that starts with "duration" and then a colon, a length or a number is either read or
   refused, whatever follows. So `# duration 2h`, `# duration=120`, `## duration: 2h` and one after a
-  command are refused. Any other wording is just a comment.
+  command are refused. The same goes if it starts with the word "duration", and the next word,
+  punctuation aside, has a digit in it. Any other wording is just a comment.
+- There, "duration" is a word unless a letter or `_` is joined to it. Punctuation is anything but
+  letters and digits, in any script, and the next word goes on to the next space. So
+  `# duration ≈2h` and `# duration max=2h` are refused, and `# DURATION_LIMIT=30` isn't.
 - A duration comment above a job that's commented out is refused, like any other that sets nothing.
 - A duration is a whole number of seconds above 0, and `1d` is 24 real hours.
 - A `--change` is refused if it leaves the offset as it was, or touches local time that another

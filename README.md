@@ -140,8 +140,10 @@ that is. The nearest row is first. If no time is clear, the jobs that are in the
 instead, as in "ops:2 is in the way at 134 of 1,440 times." `--limit` and `--all` govern both lists.
 
 ## Limits
-- A comment such as `# takes 2h` is prose, and sets no duration. Its job can then get
-  `--default-duration`, which the report marks as "(default)".
+- A miswritten duration is refused if its comment starts with the word "duration", and then has a
+  colon, or a next word with a digit in it, punctuation aside. Other wordings, such as `# takes 2h`,
+  `# duration about 2h` and `# duration two hours`, are prose, and set no duration. Their job can
+  then get `--default-duration`, which the report marks as "(default)".
 - `0 0 2 * * MON run` has five fields and the command `MON run`, as cron itself would read it,
   though it has six fields to some other schedulers.
 - `--zone` doesn't know of rules that changed after the program was built, and the report doesn't

@@ -56,27 +56,47 @@ fn noted_length(line: Str) -> Str? {
   unicode.trim(try value)
 }
 
-// Whether a comment starts with "duration" and then a colon, a length or a number. A number needs
-// no unit, since a mistake in the length doesn't make the comment prose.
+// Whether it starts with a colon, a length or a number. A number needs no unit, since a mistake in
+// the length doesn't make the comment prose.
+fn starts_with_value(text: Str) -> Bool {
+  rest = unicode.trim(text.cut('#').0)
+  word = unicode.trim(rest.trim_chars(separators)).words().first() else ""
+  rest.starts_with(":") or word.get(0) is some('0'..='9') or lengths.parse(word) is not none
+}
+
+// Whether its first word, punctuation aside, has a digit in it.
+fn first_word_has_digit(text: Str) -> Bool {
+  (_, rest) =
+    unicode.split_prefix_where(text, c => not (unicode.is_letter(c) or unicode.is_digit(c)))
+  (word, _) = unicode.split_prefix_where(rest, c => not c.is_space())
+  word.chars.any(c => unicode.is_digit(c))
+}
+
 fn gives_duration(comment: Str) -> Bool {
   text = unicode.trim(comment)
   label = text.first_bytes("duration".size)
-  rest = unicode.trim(text[label.size..])
-  value = unicode.trim(rest.trim_chars(separators))
-  word = value.words().first() else ""
-  is_length = word.get(0) is some('0'..='9') or lengths.parse(word) is not none
-  label.equals_no_case_ascii("duration") and (rest.starts_with(":") or is_length)
+  if not label.equals_no_case_ascii("duration") { return false }
+
+  rest = text[label.size..]
+
+  // A digit isn't enough if "duration" only begins a word, as in `# DURATION_LIMIT=30`.
+  (word_ending, _) = unicode.split_prefix_where(rest, c => unicode.is_letter(c) or c == '_')
+  starts_with_value(rest) or (word_ending.is_empty() and first_word_has_digit(rest))
 }
 
 // Whether any comment on a line plainly gives a duration, but not in the form that's read:
 // `# duration 2h`, `# duration=2h`, or `# duration: 2h` after a command.
 fn has_miswritten_duration(line: Str) -> Bool {
   if noted_length(line) is not none { return false }
-  parts = line.split('#').list()
-  for index in 1..parts.size {
+  for index, byte in line.bytes {
+    if byte != '#' { continue }
+
     // A # in the middle of a word, as in a URL, doesn't start a comment.
-    if parts[index - 1].bytes.last() is some(byte) and not word_ends.has(byte) { continue }
-    if gives_duration(parts[index]) { return true }
+    if line.get(index - 1) is some(before) and before != '#' and not word_ends.has(before) {
+      continue
+    }
+
+    if gives_duration(line[index + 1..]) { return true }
   }
 
   false
