@@ -1442,3 +1442,29 @@ test "a miswritten duration that starts with no digit stops the report" with sce
       == refused(["ops:1: write \"# duration: LENGTH\" on a line of its own, above the job"])
   })
 }
+
+test "a job that --ignore picks by accident is named, in the order of the inputs" with scenarios {
+  expected = """
+    Cron runs on Sun 2026-01-04, local time (starting at UTC+00:00)
+
+    JOBS
+      line   runs  takes  schedule   command
+      ops:4  1     10m    0 2 * * *  billing
+      Ignored jobs: 2 (ops:2, cron.d/pollers:2)
+      blank has no jobs.
+
+    OVERLAPS
+      Overlaps with ignored jobs: 27
+
+    CLOCK CHANGES
+      None in this range.
+
+    """
+  options = "--from 2026-01-04 --zone UTC --limit 1 --ignore pollers:2 --ignore poll"
+  with_crontabs(() => {
+    write_file("ops", colliding.replace("backup", "apollo-backup"))
+    write_file("blank", "")
+    write_file("cron.d/pollers", "# duration: 5s\n*/5 * * * * poll-queue\n")
+    expect run_command("ops blank cron.d/pollers {options}") == with_assumptions(expected)
+  })
+}
