@@ -1188,23 +1188,28 @@ test "every crontab shows up under JOBS, whichever of its jobs are ignored" (
   inputs: Inputs,
   limit: Limit,
 ) with scenarios {
-  // With ops and billing, there's always a job to ignore and one that's left.
-  var arguments = "ops billing --ignore billing"
-  if inputs.any((_, contents) => contents.has(:hourly)) { arguments.add(" --ignore sync") }
-  sections = report_on(inputs, limit, arguments).split_where(line => line.is_empty()).list()
+  // Each job either has a row or is named as ignored.
+  var places = List<Text>(), ignored = List<Text>(), notes = List<Text>()
   for file, contents in inputs {
-    job_lines = contents.filter(line => line.is_job)
-    start = if job_lines.is_empty() {
-      "  {file.shown} has no jobs."
-    } else if job_lines.all(line => line is :hourly) {
-      "  {file.shown} has only ignored jobs: {file.shown}:"
-    } else {
-      "  {file.shown}:"
+    for index, line in contents {
+      place = "{file.shown}:{index + 1}"
+      if line is :hourly { ignored.push(place) } else if line.is_job { places.push(place) }
     }
 
-    naming_it = sections[1].filter(line => line.starts_with("  {file.shown}"))
-    expect not naming_it.is_empty() and naming_it.all(line => line.starts_with(start))
+    if not contents.any(line => line.is_job) { notes.push("  {file.shown} has no jobs.") }
   }
+
+  // With ops and billing, there's always a job to ignore and one that's left.
+  var arguments = "ops billing --ignore billing"
+  if not ignored.is_empty() { arguments.add(" --ignore sync") }
+  places.push("ops:2")
+  ignored.push("billing:1")
+
+  sections = report_on(inputs, limit, arguments).split_where(line => line.is_empty()).list()
+  rows = sections[1][2..]
+  for index, place in places { expect rows[index].starts_with("  {place} ") }
+  expect rows[places.size] == "  Ignored jobs: {ignored.size.with_commas()} ({ignored.join(", ")})"
+  expect rows[places.size + 1..] == notes
 }
 
 const still_going =

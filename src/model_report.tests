@@ -288,7 +288,11 @@ pub fn expected_lines(world: World, limit: Int, move: ModelMove?, ignored: [Int]
     lines.push("{place(index)} {watched.run_counts[index]} {takes} {job.fields()} job{index}")
   }
 
-  if not ignored.is_empty() { lines.push("Ignored jobs: {Set.of(ignored).size}") }
+  named = [0, 1, 2].filter(job => ignored.has(job)).map(job => place(job))
+  if not named.is_empty() {
+    lines.push("Ignored jobs: {named.size} ({named.join(", ")})")
+  }
+
   if world.has_placeholder { lines.push("placeholder has no jobs.") }
   if move is some(asked) {
     lines.push("MOVE")
