@@ -1,10 +1,7 @@
 # Notes
 
 ## Open questions
-- How should a crontab show up if all of its jobs are ignored? Dropping their rows, as `--ignore`
-  does, could leave it out of the report, which rule 7 forbids. For now, unless one of its jobs is
-  under CLOCK CHANGES, it gets a line at the end of JOBS, as in "pollers has only ignored jobs:
-  pollers:2, pollers:4."
+None.
 
 ## Rules that must always hold
 1. A job runs at the times that its line names, and at no others. If both day fields are
@@ -35,6 +32,7 @@
 16. Without `--move`, I'm told of every job that's still going when my range ends, unless I ignored
     it.
 17. If FILE names one of my crontabs, FILE:LINE picks the job on that line of it, or is refused.
+18. Every ignored job is named in the report, and the count of their overlaps is exact.
 
 ## Other rules
 - Variables such as `MAILTO=` are passed over, and only one that's named exactly `TZ` gets a note,
@@ -89,8 +87,8 @@
 - `--ignore` is refused if its JOB is empty or picks no job, if no job at all would be left, or if
   it comes with `--move`. Each refusal names the option and the reason. A job that isn't due on any
   of the dates still counts as one that's left.
-- "Ignored jobs" comes right under the table, and counts each job once, however often it's picked.
-  The lines on crontabs with no jobs, or only ignored ones, follow it in the order given, whatever
-  `--limit` says. A note on TZ doesn't stand in for such a line.
+- "Ignored jobs" comes right under the table, on one line, and counts each job once, however often
+  it's picked. The lines on crontabs with no jobs follow it in the order given, whatever `--limit`
+  says. A note on TZ doesn't stand in for such a line.
 - An overlap between two ignored jobs counts once. "Overlaps with ignored jobs" is left out if it's
   0, and "None in this range." is only for a range with no overlaps at all, ignored or not.

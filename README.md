@@ -94,14 +94,17 @@ A heartbeat or a poller overlaps everything. `--ignore JOB`, which can be repeat
     crontab -l | cronclash - --from 2026-03-01 --to 2026-03-31 --zone Europe/Berlin \
       --default-duration 1m --ignore heartbeat --ignore poll-queue
 
-What's dropped is still counted, as in "Ignored jobs: 2" under the table, and "Overlaps with ignored
-jobs: 25,893" at the end of OVERLAPS if there are any. So "None in this range." still means no
-overlaps at all. The other pairs are shown as usual, and neither `--all` nor `--limit` changes
-what's ignored.
+Text can pick more than you meant, as `poll` picks `apollo-backup`. So each ignored job is named
+under the table, in the order of the inputs and then of their lines:
+
+    Ignored jobs: 2 (ops:2, pollers:2)
+
+Their overlaps are still counted, as in "Overlaps with ignored jobs: 25,893" after the pairs, if
+there are any. So "None in this range." still means no overlaps at all. The other pairs are shown as
+usual, and neither `--all` nor `--limit` changes what's ignored or named.
 
 An ignored job still needs a duration, and its skipped and repeated runs are still under CLOCK
-CHANGES. If the report would show none of a crontab's jobs, it's named at the end of JOBS, as in
-"pollers has only ignored jobs: pollers:2, pollers:4."
+CHANGES.
 
 `--ignore` is refused if its JOB is empty or picks no job, if no job at all would be left, or if it
 comes with `--move`, which has `--allow` for this.
@@ -198,8 +201,8 @@ soon.
 - **Reading your input:** crontabs, dates and options, and refusing what can't be read. That
   includes choosing durations, which jobs a JOB picks, and the clock from `--offset` and `--change`.
 - **Printing the answers:** passing them to the report, and all of its text, including the times,
-  the day field that matched, "1st run" or "2nd run", the count of ignored jobs, and the notes on TZ
-  and on crontabs with no rows.
+  the day field that matched, "1st run" or "2nd run", the count and names of ignored jobs, the
+  warnings on jobs that are still going, and the notes on TZ and on crontabs with no jobs.
 - **Summaries:** which entries are listed, how many are left out, when a pair's last overlap is, and
   that a skipped or repeated time is listed just once.
 - **With `--move`:** whether 1,440 times or 60 are tried, the order of the jobs in the way, the

@@ -883,7 +883,7 @@ test "an ignored poller leaves the other jobs' pair, and a count of its overlaps
       line       runs  takes  schedule    command
       ops:4      1     2h     30 1 * * *  backup
       billing:2  1     45m    0 2 1 * 0   send-invoices
-      Ignored jobs: 1
+      Ignored jobs: 1 (ops:2)
 
     OVERLAPS
       ops:4 and billing:2 overlap once, for 45m.
@@ -915,7 +915,7 @@ test "if only ignored jobs overlap, that's not an all-clear, whatever the limit"
       line       runs  takes  schedule    command
       ops:4      1     2h     30 1 * * *  backup
       billing:2  0     45m    0 2 1 * 0   send-invoices
-      Ignored jobs: 1
+      Ignored jobs: 1 (ops:2)
 
     OVERLAPS
       Overlaps with ignored jobs: 24
@@ -955,7 +955,7 @@ test "a job that's picked twice is ignored once, and --all doesn't list its over
       ops:6   1     2h     30 1 * * *  backup
       ops:8   1     10m    30 2 * * *  logrotate
       ops:10  1     25h    0 12 * * *  reindex
-      Ignored jobs: 2
+      Ignored jobs: 2 (ops:2, ops:4)
 
     OVERLAPS
       ops:6 and ops:10 overlap once, for 2h.
@@ -1007,7 +1007,7 @@ test "a range with no overlaps at all still says so when a job is ignored" with 
     JOBS
       line   runs  takes  schedule    command
       ops:4  1     2h     30 1 * * *  backup
-      Ignored jobs: 1
+      Ignored jobs: 1 (ops:2)
 
     OVERLAPS
       None in this range.
@@ -1040,7 +1040,7 @@ test "an ignored job's skipped runs are still reported" with scenarios {
       line   runs  takes  schedule    command
       ops:4  1     1h     30 1 * * *  backup
       ops:6  1     20m    0 3 * * *   send-invoices
-      Ignored jobs: 1
+      Ignored jobs: 1 (ops:2)
 
     OVERLAPS
       ops:4 and ops:6 overlap once, for 20m.
@@ -1092,8 +1092,8 @@ test "an ignored job still needs a duration" with scenarios {
   })
 }
 
-test "the lines on crontabs with no rows come after the count of ignored jobs" with scenarios {
-  notes = "  Ignored jobs: 2\n  pollers has only ignored jobs: pollers:1, pollers:2.\n"
+test "the lines on crontabs with no jobs come after the ignored jobs" with scenarios {
+  notes = "  Ignored jobs: 2 (pollers:1, pollers:2)\n"
   with_crontabs(() => {
     write_file("ops", nightly)
     write_file("pollers", "0 9 * * * poll-mail\n0 10 * * * poll-queue\n")
@@ -1102,14 +1102,14 @@ test "the lines on crontabs with no rows come after the count of ignored jobs" w
   })
 }
 
-test "a crontab of ignored jobs needs no line if CLOCK CHANGES shows one of them" with scenarios {
+test "an ignored job is named even if CLOCK CHANGES shows it too" with scenarios {
   night = "--from {each("2026-03-29", "2026-10-25")} --zone Europe/Berlin --limit {each(0, 3)}"
   with_crontabs(() => {
     write_file("ops", nightly)
     write_file("pollers", "0 9 * * * poll-mail\n30 2 * * * poll-queue\n")
     write_file("daytime", "0 10 * * * poll-news\n")
     printed = run_command("ops pollers daytime {night} --default-duration 1m --ignore poll").stdout
-    expect printed.contains("  Ignored jobs: 3\n  daytime has only ignored jobs: daytime:1.\n\n")
+    expect printed.contains("  Ignored jobs: 3 (pollers:1, pollers:2, daytime:1)\n\n")
     expect printed.contains("    pollers:2  30 2 * * *  poll-queue\n")
   })
 }
@@ -1260,7 +1260,7 @@ test "the warnings come last whatever the limit, and not for a job that's ignore
       ops:2  1     23h    1 0 * * 0   scrub
       ops:4  1     1h     0 23 * * *  export
       ops:6  0     48h    0 12 * * 6  archive
-      Ignored jobs: 1
+      Ignored jobs: 1 (ops:8)
 
     OVERLAPS
       ops:2 and ops:6 overlap once, for 23h.

@@ -43,33 +43,18 @@ fn jobs_section(jobs: [Job], run_counts: [Int]) -> Text {
   }
 
   var text = "JOBS\n" + columns(rows, 2)
-  ignored_count = jobs.count(job => job.is_ignored)
-  if ignored_count > 0 { text.add("  Ignored jobs: {ignored_count.with_commas()}\n") }
+  ignored = jobs.filter(job => job.is_ignored).map(job => job.entry.place())
+  if not ignored.is_empty() {
+    text.add(columns([["Ignored jobs: {ignored.size.with_commas()} ({ignored.join(", ")})"]], 2))
+  }
+
   text
 }
 
-// Names each input that has no row under JOBS or CLOCK CHANGES. One with no jobs may be a command
-// that failed, so the report mustn't seem to cover it.
-fn no_rows_notes(crontabs: [Crontab], jobs: [Job], changes: [ChangeEffects]) -> Text {
-  var has_row = jobs.map(job => not job.is_ignored)
-  for effects in changes {
-    for disturbed in effects.disturbed { has_row[disturbed.job] = true }
-  }
-
-  var notes = List<List<Text>>(), first_job = 0
-  for tab in crontabs {
-    // Its jobs are found by position, since a file can have the same name as standard input.
-    is_shown = has_row[first_job..first_job + tab.entries.size].has(true)
-    first_job += tab.entries.size
-    if tab.entries.is_empty() {
-      notes.push(["{tab.name} has no jobs."])
-    } else if not is_shown {
-      places = tab.entries.map(entry => entry.place()).join(", ")
-      notes.push(["{tab.name} has only ignored jobs: {places}."])
-    }
-  }
-
-  columns(notes, 2)
+// An input with no jobs may be a command that failed, so the report mustn't seem to cover it.
+fn no_jobs_notes(crontabs: [Crontab]) -> Text {
+  empty = crontabs.filter(tab => tab.entries.is_empty())
+  columns(empty.map(tab => ["{tab.name} has no jobs."]), 2)
 }
 
 fn heading(inquiry: Inquiry) -> Text {
@@ -316,7 +301,7 @@ fn whole_report(
 ) -> Text {
   sections: List<Text> = [
     heading(inquiry),
-    jobs_section(inquiry.jobs, run_counts) + no_rows_notes(crontabs, inquiry.jobs, changes),
+    jobs_section(inquiry.jobs, run_counts) + no_jobs_notes(crontabs),
     answer,
     changes_section(inquiry, changes, limit),
     assumptions_section(inquiry.jobs) + tz_notes(crontabs),

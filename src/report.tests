@@ -103,7 +103,7 @@ test "an ignored job has no row, and doesn't widen the columns" {
     JOBS
       line   runs  takes  schedule   command
       tab:3  1     1h     0 2 * * *  backup
-      Ignored jobs: 2
+      Ignored jobs: 2 (tab:1, tab:4)
     """
 }
 
@@ -133,9 +133,7 @@ test "a crontab whose jobs are all ignored still shows up, even if another has i
     Job { entry, duration: 60, is_ignored: entry.command == "poll" }
   })
 
-  expect no_rows_notes(crontabs, timed, []).lines() == [
-    "  blank has no jobs.",
-    "  stdin has only ignored jobs: stdin:1, stdin:3.",
-    "  last has no jobs.",
-  ]
+  expect jobs_section(timed, timed.map(_ => 0))
+    .ends_with("  Ignored jobs: 3 (stdin:1, stdin:1, stdin:3)\n")
+  expect no_jobs_notes(crontabs).lines() == ["  blank has no jobs.", "  last has no jobs."]
 }

@@ -64,7 +64,7 @@ expect_text out 'busy:6 and busy:7 overlap 365 times, for up to 4m.'
 # and each of the 5 meets each of 87,600 daily runs 10 times.
 "$PROGRAM" busy --from 2026-01-01 --to 2026-12-31 --zone Europe/Berlin \
   --duration poll=30s --duration daily=10m --ignore poll --all > out
-expect_text out '  Ignored jobs: 5'
+expect_text out '  Ignored jobs: 5 (busy:1, busy:2, busy:3, busy:4, busy:5)'
 expect_text out 'busy:6 and busy:7 overlap 365 times, for up to 4m.'
 expect_text out '  Overlaps with ignored jobs: 9,636,000'
 
