@@ -1,0 +1,26 @@
+#!/bin/sh
+# Runs the built program, $PROGRAM, on far more overlaps with ignored jobs than it could go through
+# one by one. Each report takes seconds if they're only counted, and minutes or hours otherwise.
+set -eu
+
+report() {
+  timeout 60 "$PROGRAM" "$@" > out || { echo "failed, or took over a minute: $*"; exit 1; }
+}
+
+expect_line() {
+  grep -qxF -- "$1" out || { echo "expected '$1', but got: $(head -40 out)"; exit 1; }
+}
+
+# A month and a year of a shared web host.
+for n in $(seq 800); do echo "*/5 * * * * wp-cron site$n"; done > sites
+printf '2 2 * * * backup\n2 2 * * 0 billing\n' >> sites
+options='--from 2026-01-01 --zone Europe/Berlin --default-duration 1m --ignore wp-cron'
+
+report sites --to 2026-01-31 $options
+expect_line "  Ignored jobs: 800 ($(seq -s ', ' -f 'sites:%g' 800))"
+expect_line '  sites:801 and sites:802 overlap 4 times, for up to 1m.'
+expect_line '  Overlaps with ignored jobs: 2,853,388,800'
+
+report sites --to 2026-12-31 $options
+expect_line '  sites:801 and sites:802 overlap 52 times, for up to 1m.'
+expect_line '  Overlaps with ignored jobs: 33,596,352,000'
