@@ -151,6 +151,8 @@ instead, as in "ops:2 is in the way at 134 of 1,440 times." `--limit` and `--all
   though it has six fields to some other schedulers.
 - `--zone` doesn't know of rules that changed after the program was built, and the report doesn't
   give the tz database's version. To get round that, give the clock by `--offset` and `--change`.
+- Overlaps between jobs that aren't ignored are gone through one by one, so billions take minutes.
+  Those with ignored jobs are only counted: a year of 800 that run every five minutes takes seconds.
 - `--move` takes a few seconds for a year of 200 jobs, and up to about 8 MB for each year.
 
 ## How it's checked

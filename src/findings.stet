@@ -3,7 +3,10 @@ import ./clock { Change, Instant, Reading, Span }
 import ./inquiry { Inquiry }
 import ./jobs { Job }
 import ./moves { Advice, Move }
-import ./overlaps { Overlap, Sweep, needs_clock_change, overlapping, shared_seconds }
+import ./overlaps {
+  Overlap, Sweep, has_ignored_job, is_ignored, needs_clock_change, overlapping, shared_seconds,
+  without_ignored,
+}
 import ./runs { Expansion, Run, is_in_order, is_wanted, names_reading, starts_at }
 
 // The times in the range at which one job was due, and which one change skipped or repeated.
@@ -58,14 +61,6 @@ spec fn total(collision: Collision) -> Int {
   collision.ordinary_count + collision.due_to_clock_count
 }
 
-spec fn is_ignored(jobs: [Job], index: Size) -> Bool {
-  index < jobs.size and jobs[index].is_ignored
-}
-
-spec fn has_ignored_job(jobs: [Job], pair: (Run, Run)) -> Bool {
-  is_ignored(jobs, pair.0.job) or is_ignored(jobs, pair.1.job)
-}
-
 // Whether there's one summary for each two jobs that overlap and aren't ignored, and none for any
 // others.
 spec fn summarizes_all(collisions: [Collision], pairs: [(Run, Run)], jobs: [Job]) -> Bool {
@@ -80,46 +75,34 @@ spec fn summarizes_all(collisions: [Collision], pairs: [(Run, Run)], jobs: [Job]
     and collisions.all_distinct(collision => (collision.first_job, collision.second_job))
 }
 
-// The summaries of the overlaps that have been found so far. Those with an ignored job are only
-// counted, so that --all doesn't hold a poller's millions in memory.
-type Tally {
-  jobs: List<Job>,
-  by_jobs: Map<(Size, Size), Collision>,
-  ignored_count: Int,
-  recorded: ProofOnly<List<(Run, Run)>>,
+// The pairs with ignored jobs make no difference to the other jobs' summaries.
+proof fn ignoring_keeps_summaries(collisions: [Collision], pairs: [(Run, Run)], jobs: [Job]) {
+  require summarizes_all(collisions, without_ignored(jobs, pairs), [])
+  claim summarizes_all(collisions, pairs, jobs)
 }
+
+// The summaries of the overlaps that have been found so far.
+type Tally { by_jobs: Map<(Size, Size), Collision>, recorded: ProofOnly<List<(Run, Run)>> }
   claim every key, collision in @by_jobs {
-    key == (collision.first_job, collision.second_job)
-      and summarizes(collision, @recorded)
-      and not is_ignored(@jobs, collision.first_job)
-      and not is_ignored(@jobs, collision.second_job)
+    key == (collision.first_job, collision.second_job) and summarizes(collision, @recorded)
   }
   claim every pair in @recorded {
-    has_ignored_job(@jobs, pair)
-      or @by_jobs.has((min(pair.0.job, pair.1.job), max(pair.0.job, pair.1.job)))
+    @by_jobs.has((min(pair.0.job, pair.1.job), max(pair.0.job, pair.1.job)))
   }
-  claim @ignored_count == @recorded.count(pair => has_ignored_job(@jobs, pair))
-  claim @by_jobs.values().sum(collision => total(collision)) + @ignored_count == @recorded.size
+  claim @by_jobs.values().sum(collision => total(collision)) == @recorded.size
 
-fn Tally.new(take jobs: List<Job>) -> Tally {
-  Tally { jobs, by_jobs: Map(), ignored_count: 0, recorded: proof_only([]) }
-}
+fn Tally.new() -> Tally { Tally { by_jobs: Map(), recorded: proof_only([]) } }
 
 fn Tally.record(edit self, overlap: Overlap, limit: Size) {
   claim @recorded == old @recorded + [(overlap.earlier, overlap.later)]
 
   first_job = min(overlap.earlier.job, overlap.later.job)
   second_job = max(overlap.earlier.job, overlap.later.job)
-  if @jobs[first_job].is_ignored or @jobs[second_job].is_ignored {
-    @ignored_count += 1
-  } else {
-    edit collision = @by_jobs.get_or_insert_by((first_job, second_job), () => {
-      Collision { first_job, second_job, last_start: overlap.later.start }
-    })
+  edit collision = @by_jobs.get_or_insert_by((first_job, second_job), () => {
+    Collision { first_job, second_job, last_start: overlap.later.start }
+  })
 
-    collision.record(overlap, limit)
-  }
-
+  collision.record(overlap, limit)
   @recorded = proof_only(@recorded + [(overlap.earlier, overlap.later)])
 }
 
@@ -130,8 +113,8 @@ fn Tally.record_all(edit self, found: [Overlap], limit: Size) {
 }
 
 fn Tally.longest_first(self) -> List<Collision> {
-  claim summarizes_all(result, @recorded, @jobs)
-  claim result.sum(collision => total(collision)) + @ignored_count == @recorded.size
+  claim summarizes_all(result, @recorded, [])
+  claim result.sum(collision => total(collision)) == @recorded.size
   claim result.sorted((a, b) => a.longest > b.longest)
 
   var collisions = @by_jobs.values()
@@ -267,17 +250,19 @@ pub fn gather(inquiry: Inquiry, limit: Size) -> Findings {
     result.is_still_going[index] == (not job.is_ignored and runs_past(inquiry, job, range.end))
   }
 
-  var expansion = Expansion(inquiry), sweep = Sweep(), tally = Tally(inquiry.jobs)
+  var expansion = Expansion(inquiry), sweep = Sweep(inquiry.jobs), tally = Tally()
   range_start = expansion.range.start
   var run_counts = List.filled(inquiry.jobs.size, 0)
   while expansion.next_batch() is some(batch) {
-    invariant sweep.seen == expansion.given and tally.recorded == overlapping(sweep.seen)
+    invariant sweep.seen == expansion.given
+      and tally.recorded == without_ignored(inquiry.jobs, overlapping(sweep.seen))
     invariant sweep.now
       == if sweep.seen.last() is some(last) { last.start } else { Int.min_value() }
 
     spec before = sweep.seen
     for index, run in batch {
-      invariant sweep.seen == before + batch[..index] and tally.recorded == overlapping(sweep.seen)
+      invariant sweep.seen == before + batch[..index]
+        and tally.recorded == without_ignored(inquiry.jobs, overlapping(sweep.seen))
       invariant sweep.now
         == if sweep.seen.last() is some(last) { last.start } else { Int.min_value() }
       invariant counts_starts(run_counts, sweep.seen, range)
@@ -288,10 +273,12 @@ pub fn gather(inquiry: Inquiry, limit: Size) -> Findings {
     }
   }
 
+  collisions = tally.longest_first()
+  proof ignoring_keeps_summaries(collisions, overlapping(sweep.seen), inquiry.jobs)
   Findings {
     run_counts,
-    collisions: tally.longest_first(),
-    ignored_count: tally.ignored_count,
+    collisions,
+    ignored_count: sweep.ignored_count,
     is_still_going: inquiry.jobs.map(job => not job.is_ignored and is_going_at_end(inquiry, job)),
     changes: change_effects(inquiry),
     all_runs: proof_only(sweep.seen),

@@ -1,5 +1,7 @@
 // Finds the runs that are going at the same real time.
 import ./clock { Instant }
+import ./crowd { Crowd }
+import ./jobs { Job }
 import ./runs { Run }
 
 spec fn is_going(run: Run, instant: Instant) -> Bool { run.start <= instant < run.end }
@@ -56,51 +58,118 @@ pub spec fn overlapping(all_runs: [Run]) -> [(Run, Run)] {
       .map(other => (other, last))
 }
 
-// Takes runs in order of their starts, and keeps only those that are still going.
+pub spec fn is_ignored(jobs: [Job], index: Size) -> Bool {
+  index < jobs.size and jobs[index].is_ignored
+}
+
+pub spec fn has_ignored_job(jobs: [Job], pair: (Run, Run)) -> Bool {
+  is_ignored(jobs, pair.0.job) or is_ignored(jobs, pair.1.job)
+}
+
+pub spec fn without_ignored(jobs: [Job], pairs: [(Run, Run)]) -> [(Run, Run)] {
+  pairs.filter(pair => not has_ignored_job(jobs, pair))
+}
+
+// Takes runs in order of their starts, and keeps only those that are still going. Overlaps with
+// ignored jobs are counted without being paired up, since a year can have billions.
 pub type Sweep {
+  pub readonly jobs: List<Job>,
   pub readonly now: Instant,
   going: List<Run>,
+  ignored: Crowd,
+  pub readonly ignored_count: Int,
   pub readonly seen: ProofOnly<List<Run>>,
 }
   claim every run in @seen { run.start <= @now }
-  claim @going == @seen.filter(run => run.end > @now)
+  claim @going == @seen.filter(run => run.end > @now and not is_ignored(@jobs, run.job))
+  claim @ignored.now == @now and @ignored.added == @seen.filter(run => is_ignored(@jobs, run.job))
+  claim @ignored_count == overlapping(@seen).count(pair => has_ignored_job(@jobs, pair))
 
-pub fn Sweep.new() -> Sweep {
-  claim result.seen == [] and result.now == Int.min_value()
+pub fn Sweep.new(take jobs: List<Job>) -> Sweep {
+  claim result.seen == [] and result.now == Int.min_value() and identical(result.jobs, jobs)
 
-  Sweep { now: Int.min_value(), going: [], seen: proof_only([]) }
+  Sweep {
+    jobs,
+    now: Int.min_value(),
+    going: [],
+    ignored: Crowd(),
+    ignored_count: 0,
+    seen: proof_only([]),
+  }
 }
 
 // A run that has ended by one instant has ended by any later one.
-proof fn narrowing(seen: [Run], now: Instant, later: Instant) {
+proof fn narrowing(jobs: [Job], seen: [Run], now: Instant, later: Instant) {
   require now <= later
-  claim seen.filter(run => run.end > now).filter(run => run.end > later)
-    == seen.filter(run => run.end > later)
+  claim seen
+      .filter(run => run.end > now and not is_ignored(jobs, run.job))
+      .filter(run => run.end > later)
+    == seen.filter(run => run.end > later and not is_ignored(jobs, run.job))
 
-  if seen.size > 0 { narrowing(seen[..seen.size - 1], now, later) }
+  if seen.size > 0 { narrowing(jobs, seen[..seen.size - 1], now, later) }
 }
 
-// Returns the overlaps of `run` with the runs that were added before it.
+// Drops the runs that have ended by `now`. Runs that start together share that work.
+fn Sweep.advance(edit self, now: Instant) {
+  proved require @now <= now
+  claim @now == now and @seen == old @seen and identical(@jobs, old @jobs)
+
+  if now == @now { return }
+  proof narrowing(@jobs, @seen, @now, now)
+  @going.retain(run => run.end > now)
+  @ignored.advance(now)
+  @now = now
+}
+
+// The pairs that `run` adds to those of the runs before it.
+spec fn new_pairs(seen: [Run], run: Run) -> [(Run, Run)] {
+  seen
+    .filter(other => max(other.start, run.start) < min(other.end, run.end))
+    .map(other => (other, run))
+}
+
+// The latest run meets just those that haven't ended, whether they're ignored or not.
+proof fn splitting(jobs: [Job], seen: [Run], run: Run) {
+  require every other in seen { other.start <= run.start }
+
+  spec going = seen.filter(other => other.end > run.start and not is_ignored(jobs, other.job))
+  spec ignored = seen.filter(other => is_ignored(jobs, other.job))
+  claim new_pairs(seen, run).count(pair => has_ignored_job(jobs, pair))
+    == ignored.count(other => other.end > run.start)
+      + if is_ignored(jobs, run.job) { going.size } else { 0 }
+  claim without_ignored(jobs, new_pairs(seen, run))
+    == if is_ignored(jobs, run.job) { [] } else { going.map(other => (other, run)) }
+
+  if seen.size > 0 { splitting(jobs, seen[..seen.size - 1], run) }
+}
+
+// Of the overlaps of `run` with the runs that were added before it, counts those with an ignored
+// job, and returns the rest.
 pub fn Sweep.add(edit self, run: Run) -> List<Overlap> {
   require @now <= run.start
   proved require @now <= run.start
-  claim @seen == old @seen + [run] and @now == run.start
+  claim @seen == old @seen + [run] and @now == run.start and identical(@jobs, old @jobs)
 
-  // There's one overlap for each earlier run that shares some time with this one, and no others.
-  claim result.map(overlap => overlap.earlier)
-    == (old @seen).filter(other => max(other.start, run.start) < min(other.end, run.end))
+  // Ignored jobs aside, there's one overlap for each earlier run that shares some time with this
+  // one, and no others.
   claim every overlap in result { overlap.later == run }
-  claim overlapping(@seen)
-    == overlapping(old @seen) + result.map(overlap => (overlap.earlier, overlap.later))
+  claim without_ignored(@jobs, overlapping(@seen))
+    == without_ignored(@jobs, overlapping(old @seen))
+      + result.map(overlap => (overlap.earlier, overlap.later))
 
-  proof narrowing(@seen, @now, run.start)
-  @going.retain(other => other.end > run.start)
-  found = @going.map(earlier => Overlap { earlier, later: run })
-  prove found.map(overlap => overlap.earlier) == @going
-  prove @going == @seen.filter(other => other.end > run.start)
-  prove @going == @seen.filter(other => max(other.start, run.start) < min(other.end, run.end))
-  @now = run.start
-  @going.push(run)
+  @advance(run.start)
+  proof splitting(@jobs, @seen, run)
+  prove overlapping(@seen + [run]) == overlapping(@seen) + new_pairs(@seen, run)
   @seen = proof_only(@seen + [run])
+  @ignored_count += @ignored.size()
+  if @jobs[run.job].is_ignored {
+    @ignored_count += @going.size
+    @ignored.add(run)
+    return []
+  }
+
+  found = @going.map(earlier => Overlap { earlier, later: run })
+  prove found.map(overlap => (overlap.earlier, overlap.later)) == @going.map(other => (other, run))
+  @going.push(run)
   found
 }

@@ -1,7 +1,11 @@
+import ./helpers { day_in_berlin }
+
+fn three_jobs() -> List<Job> { day_in_berlin("2026-01-05", "0 0 * * * a\n".repeat(3)).jobs }
+
 fn run(job: Size, start: Int, end: Int, offset: Int = 0) -> Run { Run { job, start, end, offset } }
 
 fn sweep(all_runs: [Run]) -> List<Overlap> {
-  var state = Sweep()
+  var state = Sweep(three_jobs())
   var found = List<Overlap>()
   for each_run in all_runs { found.append(state.add(each_run)) }
   found
@@ -25,6 +29,26 @@ test "runs that start together overlap for the shorter one's duration" {
 test "a long run outlasts the short ones inside it, and can meet its own next start" {
   expect jobs_and_lengths([run(0, 0, 100), run(1, 10, 20), run(1, 30, 40), run(0, 90, 190)])
     == [(0, 1, 10), (0, 1, 10), (0, 0, 10)]
+}
+
+test "an ignored job's runs are counted until they end, in whatever order they do" {
+  var timed = three_jobs()
+  timed[0].is_ignored = true
+  timed[1].is_ignored = true
+  var state = Sweep(timed), counts = List<Int>()
+  for next in [
+    run(0, 0, 100),
+    run(1, 0, 20),
+    run(2, 19, 40),
+    run(1, 20, 41),
+    run(1, 40, 50),
+    run(2, 100, 110),
+  ] {
+    expect state.add(next).is_empty()
+    counts.push(state.ignored_count)
+  }
+
+  expect counts == [0, 1, 3, 5, 7, 7]
 }
 
 test "the clock is blamed only if the same times wouldn't have overlapped without it" {
