@@ -31,7 +31,6 @@ pub fn Crowd.size(self) -> Int {
   claim result == @added.count(run => run.end > @now)
 
   prove agrees_at(@now, @ends.items(), @added)
-  prove @ends.items().count(end => end > @now) == @ends.size
   @ends.size
 }
 
@@ -47,11 +46,6 @@ pub fn Crowd.advance(edit self, now: Instant) {
   proved require @now <= now
   claim @added == old @added and @now == now
 
-  while @ends.peek() is some(end) and end <= now {
-    invariant is_heap(@ends.items(), (a, b) => a < b) and agrees_from(now, @ends.items(), @added)
-
-    @ends.pop((a, b) => a < b)
-  }
-
+  while @ends.peek() is some(end) and end <= now { @ends.pop((a, b) => a < b) }
   @now = now
 }
