@@ -218,7 +218,11 @@ generated crontabs have three jobs, durations from a second to over two days, an
 `*/2`. They run for one or two days, with up to four clock changes.
 
 Other tests on generated crontabs check that each shows up in the report, that a line that sets TZ
-only adds its note, that `--ignore` leaves the other pairs alone, and that a job that's given a
-schedule from MOVE only overlaps allowed jobs. Around the changes of seven real zones, the report
-without `--move` is compared with one that has years more of the zone's history. The tz database
-itself is taken on trust.
+only adds its note, that `--ignore` names its jobs and leaves the other pairs alone, and that a job
+that's given a schedule from MOVE only overlaps allowed jobs. Around the changes of seven real
+zones, the report without `--move` is compared with one that has years more of the zone's history.
+The tz database itself is taken on trust.
+
+FILE:LINE is tested in all four options on generated crontabs with similar names, and miswritten
+durations with every ASCII punctuation mark and some others. A script runs the built program on
+billions of overlaps with ignored jobs, and checks each count and that it takes under a minute.
