@@ -4,18 +4,31 @@ import ./model { Hours, ModelClock, ModelJob, World }
 import ./model_move { ModelMove }
 import ./model_report
 
-const ops = "# duration: 1h\n30 1 * * * backup --full\n"
-const billing = "0 3 1 * 0 billing\n"
+const full_backup = "# duration: 1h\n30 1 * * * backup --full\n"
+const sunday_billing = "0 3 1 * 0 billing\n"
 
 const berlin = "--offset +01:00 --change 2026-03-29T02:00=+02:00 --change 2026-10-25T03:00=+01:00"
 const plain_day = "--from 2026-03-01 --offset +00:00"
 
-fn with_crontabs(scene: fn()) {
-  scenarios.run(main, autostart: false, files: [("ops", ops), ("billing", billing)], scene)
-}
+// The machine starts with no files.
+fn with_machine(scene: fn()) { scenarios.run(main, autostart: false, scene) }
 
 fn refused(messages: [Str]) -> CommandResult {
   CommandResult { exit_code: 2, stderr: messages.map(line => "cronclash: {line}\n").join("") }
+}
+
+// A whole report, given all that comes before the usual assumptions, and any lines after them.
+fn reported(sections: Str, last_lines: Str = "") -> CommandResult {
+  stdout = """
+    {sections}
+    ASSUMPTIONS
+      Real schedulers vary around clock changes. This report assumes one that follows the clock:
+      a run in time that's jumped over is skipped, and a run in time that occurs twice runs twice.
+      Yours may instead run a skipped job just after the jump, or run a repeated job only once.
+      Each run starts on time, even if the last is still going, and takes its duration in real time.
+    {last_lines}
+    """
+  CommandResult { stdout }
 }
 
 test "why the backup and the billing job ran together, from a file and standard input"
@@ -40,19 +53,14 @@ test "why the backup and the billing job ran together, from a file and standard 
       At Sun 2026-03-29 02:00 the clock jumps forward to 03:00 (+01:00 to +02:00).
         No run in this range is due in that time.
 
-    ASSUMPTIONS
-      Real schedulers vary around clock changes. This report assumes one that follows the clock:
-      a run in time that's jumped over is skipped, and a run in time that occurs twice runs twice.
-      Yours may instead run a skipped job just after the jump, or run a repeated job only once.
-      Each run starts on time, even if the last is still going, and takes its duration in real time.
-
     """
   clock_arguments = each(berlin, "--zone Europe/Berlin")
-  with_crontabs(() => {
+  with_machine(() => {
+    write_file("ops", full_backup)
     expect run_command(
       "ops - --from 2026-03-28 --to 2026-03-29 {clock_arguments} --default-duration 20m",
-      input: billing,
-    ) == CommandResult { stdout: expected }
+      input: sunday_billing,
+    ) == reported(expected)
   })
 }
 
@@ -72,7 +80,7 @@ test "a system crontab in Debian's style" with scenarios {
     09,39 0-5/2 * * * root sessionclean >/dev/null 2>&1  # see #12
     """
   durations = "--duration weekly=10m --duration crontab:11=1h --default-duration 1m"
-  with_crontabs(() => {
+  with_machine(() => {
     write_file("etc/crontab", system_crontab)
     ran = run_command("etc/crontab {plain_day} {durations}")
     expect ran.stdout.lines().filter(line => line.contains(" overlap ")) == [
@@ -85,7 +93,8 @@ test "a system crontab in Debian's style" with scenarios {
 }
 
 test "problems in all the files are reported together, with no report" with scenarios {
-  with_crontabs(() => {
+  with_machine(() => {
+    write_file("ops", full_backup)
     write_file("bad", "0 2 * *\n")
     expect run_command("missing ops bad ./ops {plain_day}") == refused([
       "missing: no such file or folder",
@@ -97,7 +106,7 @@ test "problems in all the files are reported together, with no report" with scen
 
 test "a crontab with no jobs says so, and a command line with no crontab is refused"
     with scenarios {
-  with_crontabs(() => {
+  with_machine(() => {
     ran = run_command("- {plain_day}", input: "# 0 2 * * * off\n")
     expect ran.exit_code == 0 and ran.stdout.contains("JOBS\n  None.\n")
     ran_without = run_command(plain_day)
@@ -107,7 +116,7 @@ test "a crontab with no jobs says so, and a command line with no crontab is refu
 }
 
 test "a crontab can't send controls to the terminal" with scenarios {
-  with_crontabs(() => {
+  with_machine(() => {
     listed = run_command("- --duration a=1m {plain_day}", input: concat([
       "0 0 * * * a\u{1b}[2J\tb",
       [0xff],
@@ -118,7 +127,8 @@ test "a crontab can't send controls to the terminal" with scenarios {
 }
 
 test "the dates have to be in order, and the clock has to be given" with scenarios {
-  with_crontabs(() => {
+  with_machine(() => {
+    write_file("ops", full_backup)
     expect run_command("ops {plain_day} --to 2026-02-28") == refused(["--to is before --from"])
     expect run_command("ops --from 2026-03-01")
       == refused(["the clock is needed: give --zone, or --offset and any --change"])
@@ -132,7 +142,8 @@ test "the dates have to be in order, and the clock has to be given" with scenari
 test "runs can't reach past the calendar" with scenarios {
   arguments =
     each("--from 0000-01-01", "--from 9999-12-31", "--from 2026-01-01 --duration ops:2=3000y")
-  with_crontabs(() => {
+  with_machine(() => {
+    write_file("ops", full_backup)
     expect run_command("ops --offset +00:00 {arguments}")
       == refused(["the dates, with the longest duration, reach the ends of the years 0 to 9999"])
   })
@@ -140,7 +151,7 @@ test "runs can't reach past the calendar" with scenarios {
 
 test "--limit and --all choose how many overlaps are listed" with scenarios {
   (option, expected) = each(("", 3), ("--limit 0", 0), ("--limit 5", 5), ("--all", 24))
-  with_crontabs(() => {
+  with_machine(() => {
     ran = run_command("- {plain_day} --duration sync=61m {option}", input: "0 * * * * sync")
     expect ran.stdout.contains("its own later start 24 times, for up to 1m.")
     expect ran.stdout.count("+00:00 for 1m\n") == expected
@@ -148,7 +159,8 @@ test "--limit and --all choose how many overlaps are listed" with scenarios {
 }
 
 test "a date that the clock jumped over has only skipped runs" with scenarios {
-  with_crontabs(() => {
+  with_machine(() => {
+    write_file("ops", full_backup)
     ran = run_command("ops --from 2011-12-30 --zone Pacific/Apia --duration backup=50h")
     expect ran.stdout.contains("ops:2  0     50h")
     expect ran.stdout.contains("OVERLAPS\n  None in this range.")
@@ -159,7 +171,7 @@ test "a date that the clock jumped over has only skipped runs" with scenarios {
 
 test "a duration that's parted from its job stops the report, even with a default" with scenarios {
   crontab_text = "# duration: 2h\n# nightly backup\n0 0 * * * backup\n0 1 * * * billing\n"
-  with_crontabs(() => {
+  with_machine(() => {
     expect run_command("- {plain_day} --default-duration 5m", input: crontab_text)
       == refused(["stdin:1: this duration sets nothing: put it just above its job, or remove it"])
   })
@@ -173,7 +185,7 @@ test "a duration comment with more around it doesn't leave its job with the defa
     "### duration: 2h ###\n0 0 * * * backup",
     "# duration 2h (usually)\n0 0 * * * backup",
   )
-  with_crontabs(() => {
+  with_machine(() => {
     expect run_command("- {plain_day} --default-duration 5m", input: "{backup}\n0 1 * * * billing")
       == refused(["stdin:1: write \"# duration: LENGTH\" on a line of its own, above the job"])
   })
@@ -181,7 +193,7 @@ test "a duration comment with more around it doesn't leave its job with the defa
 
 test "a duration for one line doesn't shorten another job and hide its overlap" with scenarios {
   (other_file, command) = each(("old/db", "dump"), ("web", "dump --host db:2345"))
-  with_crontabs(() => {
+  with_machine(() => {
     write_file("db", "# weekly\n0 9 * * * vacuum\n")
     write_file(other_file, "# duration: 2h\n0 0 * * * {command}\n0 1 * * * billing\n")
     ran = run_command("db {other_file} {plain_day} --duration billing=5m --duration db:2=1m")
@@ -191,14 +203,14 @@ test "a duration for one line doesn't shorten another job and hide its overlap" 
 
 test "a line that starts with seconds isn't taken for a monthly job" with scenarios {
   crontab_text = "0 0 2 * * * backup\n0 2 * * * billing\n"
-  with_crontabs(() => {
+  with_machine(() => {
     expect run_command("- {plain_day} --default-duration 5m", input: crontab_text)
       == refused(["stdin:1: a sixth time field isn't supported: leave out seconds and years"])
   })
 }
 
 test "a zone's change counts even if it's on the next date in UTC" with scenarios {
-  with_crontabs(() => {
+  with_machine(() => {
     ran = run_command(
       "- --from 2024-04-06 --zone America/Santiago --duration backup=1m",
       input: "30 23 * * * backup",
@@ -214,7 +226,9 @@ test "a zone's change counts even if it's on the next date in UTC" with scenario
 
 test "a zone gives the same report for a whole year as its changes written out" with scenarios {
   arguments = "ops billing --from 2026-01-01 --to 2026-12-31 --default-duration 20m"
-  with_crontabs(() => {
+  with_machine(() => {
+    write_file("ops", full_backup)
+    write_file("billing", sunday_billing)
     named = run_command("{arguments} --zone Europe/Berlin")
     expect named == run_command("{arguments} {berlin}")
     expect named.stdout.count(" the clock jumps forward ") == 1
@@ -223,7 +237,7 @@ test "a zone gives the same report for a whole year as its changes written out" 
 }
 
 test "the earliest run that's still going is known to be a repeat" with scenarios {
-  with_crontabs(() => {
+  with_machine(() => {
     ran = run_command(
       "- --from 1994-01-01 --zone Pacific/Kwajalein --duration a=212570h",
       input: "0 23 30 9 * a",
@@ -242,9 +256,9 @@ const nightly_table = """
 
   """
 
-// The whole report on that date, with no overlaps, these lines under JOBS and these at its end.
-fn quiet_report(jobs_lines: Str, last_lines: Str = "") -> CommandResult {
-  stdout = """
+// The sections of a report on that date with no overlaps, and these lines under JOBS.
+fn quiet_day(jobs_lines: Str) -> Text {
+  """
     Cron runs on Tue 2026-03-10, local time (starting at UTC+00:00)
 
     JOBS
@@ -255,39 +269,33 @@ fn quiet_report(jobs_lines: Str, last_lines: Str = "") -> CommandResult {
     CLOCK CHANGES
       None in this range.
 
-    ASSUMPTIONS
-      Real schedulers vary around clock changes. This report assumes one that follows the clock:
-      a run in time that's jumped over is skipped, and a run in time that occurs twice runs twice.
-      Yours may instead run a skipped job just after the jump, or run a repeated job only once.
-      Each run starts on time, even if the last is still going, and takes its duration in real time.
-    {last_lines}
     """
-  CommandResult { stdout }
 }
 
 test "a failed crontab -l isn't taken for an all-clear" with scenarios {
-  with_crontabs(() => {
+  with_machine(() => {
     write_file("ops", nightly)
     expect run_command("ops - {march_tenth}", input: "")
-      == quiet_report("{nightly_table}  stdin has no jobs.\n")
+      == reported(quiet_day("{nightly_table}  stdin has no jobs.\n"))
   })
 }
 
 test "files with no jobs are named in the order given, whatever the limit" with scenarios {
-  with_crontabs(() => {
+  with_machine(() => {
     write_file("ops", nightly)
     write_file("cron.d/retired", "MAILTO=root\n# 30 2 * * * old-billing\n")
     write_file("cron.d/blank", "")
-    expect run_command("cron.d/retired ops cron.d/blank {march_tenth} --limit 0")
-      == quiet_report("{nightly_table}  cron.d/retired has no jobs.\n  cron.d/blank has no jobs.\n")
+    expect run_command("cron.d/retired ops cron.d/blank {march_tenth} --limit 0") == reported(
+      quiet_day("{nightly_table}  cron.d/retired has no jobs.\n  cron.d/blank has no jobs.\n")
+    )
   })
 }
 
 test "if no input has a job, each is still named" with scenarios {
-  with_crontabs(() => {
+  with_machine(() => {
     write_file("blank", "\n")
     expect run_command("blank - {march_tenth}", input: "# nothing yet\n")
-      == quiet_report("  None.\n  blank has no jobs.\n  stdin has no jobs.\n")
+      == reported(quiet_day("  None.\n  blank has no jobs.\n  stdin has no jobs.\n"))
   })
 }
 
@@ -300,11 +308,11 @@ test "TZ doesn't move a job, and the report says so" with scenarios {
       billing:3  1     30m    0 21 * * *  bill
 
     """
-  with_crontabs(() => {
+  with_machine(() => {
     write_file("ops", nightly)
     write_file("billing", "TZ=America/New_York\n# duration: 30m\n0 21 * * * bill\n")
     expect run_command("ops billing {march_tenth}")
-      == quiet_report(jobs_table, "  billing:1 {sets_tz}\n")
+      == reported(quiet_day(jobs_table), "  billing:1 {sets_tz}\n")
   })
 }
 
@@ -329,11 +337,8 @@ test "each line that sets TZ is given last, whatever the limit" with scenarios {
     CLOCK CHANGES
       None in this range.
 
-    ASSUMPTIONS
-      Real schedulers vary around clock changes. This report assumes one that follows the clock:
-      a run in time that's jumped over is skipped, and a run in time that occurs twice runs twice.
-      Yours may instead run a skipped job just after the jump, or run a repeated job only once.
-      Each run starts on time, even if the last is still going, and takes its duration in real time.
+    """
+  notes = """
       As in crontab(5), a day field that starts with * isn't restricted, so both must match in:
         ops:5  30 2 */3 * 2  bill
       env:1 {sets_tz}
@@ -341,10 +346,10 @@ test "each line that sets TZ is given last, whatever the limit" with scenarios {
       ops:6 {sets_tz}
 
     """
-  with_crontabs(() => {
+  with_machine(() => {
     write_file("env", "  TZ = \"Asia/Tokyo\"\n")
     write_file("ops", "TZ=UTC\n{nightly}# duration: 10m\n30 2 */3 * 2 bill\nTZ=\n")
-    expect run_command("env ops {march_tenth} --limit 1") == CommandResult { stdout: expected }
+    expect run_command("env ops {march_tenth} --limit 1") == reported(expected, notes)
   })
 }
 
@@ -355,15 +360,16 @@ test "what only looks like TZ gets no note, and nor does a job that isn't due" w
       yearly:4  0     5m (default)  0 0 1 1 *  TZ=UTC date
 
     """
-  with_crontabs(() => {
+  with_machine(() => {
     write_file("ops", nightly)
     write_file("yearly", "# TZ=UTC\nMYTZ=UTC\ntz=UTC\n0 0 1 1 * TZ=UTC date\n")
-    expect run_command("ops yearly {march_tenth} --default-duration 5m") == quiet_report(jobs_table)
+    expect run_command("ops yearly {march_tenth} --default-duration 5m")
+      == reported(quiet_day(jobs_table))
   })
 }
 
 test "CRON_TZ is refused, even beside TZ" with scenarios {
-  with_crontabs(() => {
+  with_machine(() => {
     write_file("ops", nightly)
     write_file("billing", "TZ=UTC\nCRON_TZ=America/New_York\n")
     expect run_command("ops billing {march_tenth}")
@@ -402,41 +408,54 @@ type Limit = Int where 0 <= it <= 6
 
 // The report on those inputs, as its lines.
 fn report_on(inputs: Inputs, limit: Limit, more_arguments: Str = "") -> List<Text> {
-  var piped = "", lines = List<Text>()
-  with_crontabs(() => {
-    for file, contents in inputs {
-      text = contents.map(line => line.text).join("\n")
-      if file is :piped { piped = text } else { write_file(file.argument, text) }
-    }
+  var piped = ""
+  for file, contents in inputs {
+    text = contents.map(line => line.text).join("\n")
+    if file is :piped { piped = text } else { write_file(file.argument, text) }
+  }
 
-    names = inputs.keys().map(file => "'{file.argument}'").join(" ")
-    options = "{march_tenth} --default-duration 1m --limit {limit}"
-    ran = run_command("{names} {more_arguments} {options}", input: piped)
-    expect ran.exit_code == 0 and ran.stderr == ""
-    for line in ran.stdout.lines() { lines.push(line) }
-  })
-
-  lines
+  names = inputs.keys().map(file => "'{file.argument}'").join(" ")
+  options = "{march_tenth} --default-duration 1m --limit {limit}"
+  ran = run_command("{names} {more_arguments} {options}", input: piped)
+  expect ran.exit_code == 0 and ran.stderr == ""
+  ran.stdout.lines().map(line => "{line}")
 }
 
-test "every crontab shows up under JOBS, by its jobs or as having none" (
+test "under JOBS, each job has a row or is named as ignored, and each crontab with none says so" (
   inputs: Inputs,
   limit: Limit,
 ) with scenarios {
-  var places = List<Text>(), notes = List<Text>()
+  is_ignoring = each(false, true)
+  var places = List<Text>(), ignored = List<Text>(), notes = List<Text>()
   for file, contents in inputs {
     for index, line in contents {
-      if line.is_job { places.push("{file.shown}:{index + 1}") }
+      if not line.is_job { continue }
+      place = "{file.shown}:{index + 1}"
+      if is_ignoring and line is :hourly { ignored.push(place) } else { places.push(place) }
     }
 
     if not contents.any(line => line.is_job) { notes.push("  {file.shown} has no jobs.") }
   }
 
-  // Below the title is the table's heading, or else "None.".
-  sections = report_on(inputs, limit).split_where(line => line.is_empty()).list()
-  rows = sections[1][2..]
-  for index, place in places { expect rows[index].starts_with("  {place} ") }
-  expect rows[places.size..] == notes
+  with_machine(() => {
+    var arguments = ""
+    if is_ignoring {
+      // With ops and billing, there's always a job to ignore and one that's left.
+      write_file("ops", full_backup)
+      write_file("billing", sunday_billing)
+      arguments = "ops billing --ignore billing"
+      if not ignored.is_empty() { arguments.add(" --ignore sync") }
+      places.push("ops:2")
+      ignored.push("billing:1")
+      notes.insert(0, "  Ignored jobs: {ignored.size.with_commas()} ({ignored.join(", ")})")
+    }
+
+    // Below the title is the table's heading, or else "None.".
+    sections = report_on(inputs, limit, arguments).split_where(line => line.is_empty()).list()
+    rows = sections[1][2..]
+    for index, place in places { expect rows[index].starts_with("  {place} ") }
+    expect rows[places.size..] == notes
+  })
 }
 
 test "each line that sets TZ adds its note to the end, and changes nothing else" (
@@ -451,9 +470,11 @@ test "each line that sets TZ adds its note to the end, and changes nothing else"
     }
   }
 
-  plain_report = report_on(without_tz, limit)
-  expect not plain_report.any(line => line.contains(sets_tz))
-  expect report_on(inputs, limit) == plain_report + notes
+  with_machine(() => {
+    plain_report = report_on(without_tz, limit)
+    expect not plain_report.any(line => line.contains(sets_tz))
+    expect report_on(inputs, limit) == plain_report + notes
+  })
 }
 
 fn run_in_world(world: World, options: Str, crontab_text: Str) -> CommandResult {
@@ -469,7 +490,7 @@ fn run_in_world(world: World, options: Str, crontab_text: Str) -> CommandResult 
 fn ignoring(ignored: [Int]) -> Text { ignored.map(job => "--ignore job{job}").join(" ") }
 
 fn expect_model_report(world: World, limit: Int, move: ModelMove? = none, ignored: List<Int> = []) {
-  with_crontabs(() => {
+  with_machine(() => {
     options = "--limit {limit} {move?.options() else ""} {ignoring(ignored)}"
     ran = run_in_world(world, options, world.crontab())
     if move is some(asked) and not model_move.is_due(world, asked) {
@@ -522,24 +543,12 @@ test "so is the report on a busy night, for each clock and date" with scenarios 
   )
 }
 
-const polling_ops =
-  "# duration: 30s\n*/5 * * * * poll-queue\n# duration: 1h30m\n30 1 * * * backup --full\n"
+// A poller on line 2, and a nightly job on line 4.
+fn poller_and(command: Str, takes: Str) -> Text {
+  "# duration: 30s\n*/5 * * * * poll-queue\n# duration: {takes}\n30 1 * * * {command}\n"
+}
 
 const invoicing = "# duration: 45m\n0 2 1 * 0 send-invoices\n"
-
-// A whole report, given all that comes before the usual assumptions.
-fn with_assumptions(sections: Str) -> CommandResult {
-  stdout = """
-    {sections}
-    ASSUMPTIONS
-      Real schedulers vary around clock changes. This report assumes one that follows the clock:
-      a run in time that's jumped over is skipped, and a run in time that occurs twice runs twice.
-      Yours may instead run a skipped job just after the jump, or run a repeated job only once.
-      Each run starts on time, even if the last is still going, and takes its duration in real time.
-
-    """
-  CommandResult { stdout }
-}
 
 test "the clear times for a job that may overlap a poller, nearest first" with scenarios {
   expected = """
@@ -561,12 +570,12 @@ test "the clear times for a job that may overlap a poller, nearest first" with s
       None in this range.
 
     """
-  with_crontabs(() => {
-    write_file("ops", polling_ops)
+  with_machine(() => {
+    write_file("ops", poller_and("backup --full", takes: "1h30m"))
     write_file("billing", invoicing)
     expect run_command(
       "ops billing --from 2026-03-01 --to 2026-03-08 --zone Europe/Berlin --move invoices --allow poll"
-    ) == with_assumptions(expected)
+    ) == reported(expected)
   })
 }
 
@@ -590,12 +599,12 @@ test "if no time is clear, the jobs in the way are counted" with scenarios {
       None in this range.
 
     """
-  with_crontabs(() => {
-    write_file("ops", polling_ops)
+  with_machine(() => {
+    write_file("ops", poller_and("backup --full", takes: "1h30m"))
     write_file("billing", invoicing)
     expect run_command(
       "ops billing --from 2026-03-01 --to 2026-03-08 --zone Europe/Berlin --move billing:2"
-    ) == with_assumptions(expected)
+    ) == reported(expected)
   })
 }
 
@@ -634,12 +643,12 @@ test "over a year, --limit shortens the clear times, and the other sections are 
           repeated, 2nd run  Sun 2026-10-25 02:00 +01:00  weekday (Sun) matched, not day of month
 
     """
-  with_crontabs(() => {
-    write_file("ops", polling_ops)
+  with_machine(() => {
+    write_file("ops", poller_and("backup --full", takes: "1h30m"))
     write_file("billing", invoicing)
     expect run_command(
       "ops billing --from 2026-01-01 --to 2026-12-31 --zone Europe/Berlin --limit 1 --move invoices --allow ops:2"
-    ) == with_assumptions(expected)
+    ) == reported(expected)
   })
 }
 
@@ -663,10 +672,10 @@ test "a repeated hour isn't clear" with scenarios {
           repeated, 2nd run  Sun 2026-10-25 02:30 +01:00  any day matches
 
     """
-  with_crontabs(() => {
+  with_machine(() => {
     write_file("ops", "# duration: 10m\n30 02 * * * logrotate\n")
     expect run_command("ops --from 2026-10-25 --zone Europe/Berlin --move logrotate")
-      == with_assumptions(expected)
+      == reported(expected)
   })
 }
 
@@ -690,7 +699,7 @@ test "runs on the days before and after the range are in the way too" with scena
       None in this range.
 
     """
-  with_crontabs(() => {
+  with_machine(() => {
     write_file(
       "ops",
       """
@@ -705,8 +714,7 @@ test "runs on the days before and after the range are in the way too" with scena
 
         """,
     )
-    expect run_command("ops --from 2026-03-08 --zone UTC --move vacuum")
-      == with_assumptions(expected)
+    expect run_command("ops --from 2026-03-08 --zone UTC --move vacuum") == reported(expected)
   })
 }
 
@@ -733,15 +741,15 @@ test "a job with several hours only moves its minute, and may be skipped" with s
           skipped  Sun 2026-03-29 02:30  any day matches
 
     """
-  with_crontabs(() => {
+  with_machine(() => {
     write_file("ops", "# duration: 10m\n20 * * * * sync\n# duration: 10m\n0,30 * * * * poll\n")
     expect run_command("ops --from 2026-03-29 --zone Europe/Berlin --move sync")
-      == with_assumptions(expected)
+      == reported(expected)
   })
 }
 
 test "a move that can't be made is refused, with no report" with scenarios {
-  with_crontabs(() => {
+  with_machine(() => {
     write_file(
       "ops",
       "# duration: 10m\n0 1 * * * backup --quick\n# duration: 2h\n0 3 * * * backup --full\n",
@@ -756,7 +764,7 @@ test "a move that can't be made is refused, with no report" with scenarios {
     expect run_command("ops {march_tenth} --move ''")
       == refused(["--move: JOB is empty: expected FILE:LINE or part of a command"])
 
-    write_file("ops", polling_ops)
+    write_file("ops", poller_and("backup --full", takes: "1h30m"))
     write_file("billing", invoicing)
     expect run_command("ops billing {march_tenth} --move invoices")
       == refused(["--move invoices: billing:2 isn't due on any of these dates"])
@@ -802,7 +810,7 @@ test "so is the report on a move among gaps, for each clock and date" with scena
 fn expect_advice_works(world: World, move: ModelMove) {
   moved = "stdin:{2 * move.job + 3}"
   allowed = [0, 1, 2].filter(job => move.allows[job]).map(job => "stdin:{2 * job + 3}")
-  with_crontabs(() => {
+  with_machine(() => {
     advice = run_in_world(world, "{move.options()} --all", world.crontab()).stdout
     for row in advice.lines() {
       words = row.words().list()
@@ -838,7 +846,7 @@ test "the same goes for a move among gaps, on each clock" with scenarios {
 }
 
 test "nothing in MOVE can send controls to the terminal" with scenarios {
-  with_crontabs(() => {
+  with_machine(() => {
     write_file("a\u{1b}b", "0 * * * * sync\u{1b}[2J\tnow\n* * * * * poll\n")
     ran = run_command("'a\u{1b}b' {march_tenth} --default-duration 2h --move sync --allow sync")
     expect ran.stdout.contains("""
@@ -854,7 +862,7 @@ test "nothing in MOVE can send controls to the terminal" with scenarios {
 test "--limit 0 leaves only the count of either list, and --all overrides it" with scenarios {
   arguments = "- {march_tenth} --move sync --limit 0 --default-duration"
   crontab_text = "0 * * * * sync\n*/10 * * * * poll"
-  with_crontabs(() => {
+  with_machine(() => {
     expect run_command("{arguments} 1m", input: crontab_text).stdout
       .contains("sync\n    ... and 6 more (--all lists them)\n\n")
     expect run_command("{arguments} 2h", input: crontab_text).stdout
@@ -864,7 +872,7 @@ test "--limit 0 leaves only the count of either list, and --all overrides it" wi
 }
 
 test "a zone's clock is built far enough back for a long job's move" with scenarios {
-  with_crontabs(() => {
+  with_machine(() => {
     ran = run_command(
       "- --from 2026-04-16 --zone Europe/Berlin --default-duration 240h --move late --allow late",
       input: "0 0 7,16 4 * late\n0 12 28 3 * early",
@@ -872,8 +880,6 @@ test "a zone's clock is built far enough back for a long job's move" with scenar
     expect ran.stdout.contains("    13:00 to 23:59  0 13 7,16 4 *  13h later\n")
   })
 }
-
-const queue_ops = "# duration: 30s\n*/5 * * * * poll-queue\n# duration: 2h\n30 1 * * * backup\n"
 
 test "an ignored poller leaves the other jobs' pair, and a count of its overlaps" with scenarios {
   expected = """
@@ -899,11 +905,11 @@ test "an ignored poller leaves the other jobs' pair, and a count of its overlaps
       None in this range.
 
     """
-  with_crontabs(() => {
-    write_file("ops", queue_ops)
+  with_machine(() => {
+    write_file("ops", poller_and("backup", takes: "2h"))
     write_file("billing", invoicing)
     expect run_command("ops billing --from 2027-01-03 --zone UTC --ignore poll")
-      == with_assumptions(expected)
+      == reported(expected)
   })
 }
 
@@ -924,11 +930,11 @@ test "if only ignored jobs overlap, that's not an all-clear, whatever the limit"
       None in this range.
 
     """
-  with_crontabs(() => {
-    write_file("ops", queue_ops)
+  with_machine(() => {
+    write_file("ops", poller_and("backup", takes: "2h"))
     write_file("billing", invoicing)
     expect run_command("ops billing --from 2027-01-04 --zone UTC --limit 0 --ignore ops:2")
-      == with_assumptions(expected)
+      == reported(expected)
   })
 }
 
@@ -993,10 +999,10 @@ test "a job that's picked twice is ignored once, and --all doesn't list its over
       None in this range.
 
     """
-  with_crontabs(() => {
+  with_machine(() => {
     write_file("ops", crontab_text)
     expect run_command("ops --from 2027-01-04 --zone UTC --all --ignore poll --ignore ops:4")
-      == with_assumptions(expected)
+      == reported(expected)
   })
 }
 
@@ -1016,10 +1022,9 @@ test "a range with no overlaps at all still says so when a job is ignored" with 
       None in this range.
 
     """
-  with_crontabs(() => {
+  with_machine(() => {
     write_file("ops", "# duration: 1m\n0 12 * * * ping\n# duration: 2h\n30 1 * * * backup\n")
-    expect run_command("ops --from 2027-01-04 --zone UTC --ignore ping")
-      == with_assumptions(expected)
+    expect run_command("ops --from 2027-01-04 --zone UTC --ignore ping") == reported(expected)
   })
 }
 
@@ -1059,17 +1064,17 @@ test "an ignored job's skipped runs are still reported" with scenarios {
           skipped  Sun 2027-03-28 02:30  any day matches
 
     """
-  with_crontabs(() => {
+  with_machine(() => {
     write_file("ops", crontab_text)
     expect run_command("ops --from 2027-03-28 --zone Europe/Berlin --ignore poll")
-      == with_assumptions(expected)
+      == reported(expected)
   })
 }
 
 test "an --ignore that can't be followed is refused, with no report" with scenarios {
   day = "ops --from 2027-01-04 --zone UTC"
-  with_crontabs(() => {
-    write_file("ops", queue_ops)
+  with_machine(() => {
+    write_file("ops", poller_and("backup", takes: "2h"))
     expect run_command("{day} --ignore poll --ignore heartbeat")
       == refused(["--ignore heartbeat: no job has that FILE:LINE, or that text in its command"])
     expect run_command("{day} --ignore ''")
@@ -1084,7 +1089,7 @@ test "an --ignore that can't be followed is refused, with no report" with scenar
 }
 
 test "an ignored job still needs a duration" with scenarios {
-  with_crontabs(() => {
+  with_machine(() => {
     write_file("ops", "*/5 * * * * poll-queue\n# duration: 2h\n30 1 * * * backup\n")
     expect run_command("ops --from 2027-01-04 --zone UTC --ignore poll") == refused([
       "ops:1: no duration: give --duration ops:1=LENGTH or --default-duration, or put \"# duration: LENGTH\" on the line above",
@@ -1094,17 +1099,17 @@ test "an ignored job still needs a duration" with scenarios {
 
 test "the lines on crontabs with no jobs come after the ignored jobs" with scenarios {
   notes = "  Ignored jobs: 2 (pollers:1, pollers:2)\n"
-  with_crontabs(() => {
+  with_machine(() => {
     write_file("ops", nightly)
     write_file("pollers", "0 9 * * * poll-mail\n0 10 * * * poll-queue\n")
     expect run_command("pollers ops - {march_tenth} --default-duration 1m --ignore poll --limit 0")
-      == quiet_report("{nightly_table}{notes}  stdin has no jobs.\n")
+      == reported(quiet_day("{nightly_table}{notes}  stdin has no jobs.\n"))
   })
 }
 
 test "an ignored job is named even if CLOCK CHANGES shows it too" with scenarios {
   night = "--from {each("2026-03-29", "2026-10-25")} --zone Europe/Berlin --limit {each(0, 3)}"
-  with_crontabs(() => {
+  with_machine(() => {
     write_file("ops", nightly)
     write_file("pollers", "0 9 * * * poll-mail\n30 2 * * * poll-queue\n")
     write_file("daytime", "0 10 * * * poll-news\n")
@@ -1115,7 +1120,7 @@ test "an ignored job is named even if CLOCK CHANGES shows it too" with scenarios
 }
 
 test "the help has --ignore" with scenarios {
-  with_crontabs(() => { expect run_command("--help").stdout.contains("--ignore JOB") })
+  with_machine(() => { expect run_command("--help").stdout.contains("--ignore JOB") })
 }
 
 type JobIndex = Int where 0 <= it < 3
@@ -1157,7 +1162,7 @@ fn taken_apart(report_text: Str) -> (Text, List<Text>, Text) {
 
 // Compares the program's reports with and without --ignore. This doesn't use the model's rules.
 fn expect_only_ignored_pairs_go(world: World, ignored: JobIndex, limit: Limit) {
-  with_crontabs(() => {
+  with_machine(() => {
     (heading, paragraphs, end) =
       taken_apart(run_in_world(world, "--limit {limit}", world.crontab()).stdout)
     (new_heading, new_paragraphs, new_end) = taken_apart(
@@ -1184,34 +1189,6 @@ test "the same goes for a busy night, on each clock" with scenarios {
   expect_only_ignored_pairs_go(world, each(0, 1, 2), 3)
 }
 
-test "every crontab shows up under JOBS, whichever of its jobs are ignored" (
-  inputs: Inputs,
-  limit: Limit,
-) with scenarios {
-  // Each job either has a row or is named as ignored.
-  var places = List<Text>(), ignored = List<Text>(), notes = List<Text>()
-  for file, contents in inputs {
-    for index, line in contents {
-      place = "{file.shown}:{index + 1}"
-      if line is :hourly { ignored.push(place) } else if line.is_job { places.push(place) }
-    }
-
-    if not contents.any(line => line.is_job) { notes.push("  {file.shown} has no jobs.") }
-  }
-
-  // With ops and billing, there's always a job to ignore and one that's left.
-  var arguments = "ops billing --ignore billing"
-  if not ignored.is_empty() { arguments.add(" --ignore sync") }
-  places.push("ops:2")
-  ignored.push("billing:1")
-
-  sections = report_on(inputs, limit, arguments).split_where(line => line.is_empty()).list()
-  rows = sections[1][2..]
-  for index, place in places { expect rows[index].starts_with("  {place} ") }
-  expect rows[places.size] == "  Ignored jobs: {ignored.size.with_commas()} ({ignored.join(", ")})"
-  expect rows[places.size + 1..] == notes
-}
-
 const still_going =
   "is still going when the range ends. A later --to would show any overlaps after that."
 
@@ -1233,9 +1210,9 @@ test "Sunday's report warns of a run that goes on into Monday" with scenarios {
       None in this range.
 
     """
-  with_crontabs(() => {
+  with_machine(() => {
     write_file("ops", "# duration: 2h\n30 23 * * 0 backup\n# duration: 10m\n0 0 * * 1 billing\n")
-    expect run_command("ops --from 2026-01-04 --zone UTC") == with_assumptions(expected)
+    expect run_command("ops --from 2026-01-04 --zone UTC") == reported(expected)
   })
 }
 
@@ -1288,10 +1265,10 @@ test "the warnings come last whatever the limit, and not for a job that's ignore
         No run in this range is due in that time.
 
     """
-  with_crontabs(() => {
+  with_machine(() => {
     write_file("ops", crontab_text)
     expect run_command("ops --from 2026-03-29 --zone Europe/Berlin --limit 0 --ignore poll")
-      == with_assumptions(expected)
+      == reported(expected)
   })
 }
 
@@ -1318,7 +1295,7 @@ test "the warnings are the model's for runs around the end of the range, on each
 }
 
 test "a warning can't send controls to the terminal" with scenarios {
-  with_crontabs(() => {
+  with_machine(() => {
     write_file("a\u{1b}b", "0 23 * * * backup\n")
     expect run_command("'a\u{1b}b' {march_tenth} --default-duration 2h").stdout
       .contains("\n\n  a\u{fffd}b:1 {still_going}\n\n")
@@ -1330,7 +1307,7 @@ const retired = "# retired\n# 0 1 * * * ping\n"
 const new_year = "--from 2026-01-01 --zone UTC"
 
 test "a line of a crontab with no jobs isn't looked for in another folder" with scenarios {
-  with_crontabs(() => {
+  with_machine(() => {
     write_file("ops", retired)
     write_file("old/ops", colliding)
     expect run_command("ops old/ops {new_year} --duration ops:2=1m")
@@ -1342,7 +1319,7 @@ test "a FILE that could be two crontabs is refused, though only one has a job on
     with scenarios {
   arguments = "./root web1/root {new_year}"
   reason = "this could be ./root:2 or web1/root:2: give the file's folders too"
-  with_crontabs(() => {
+  with_machine(() => {
     write_file("root", "{retired}# duration: 1m\n0 9 * * * mail\n")
     write_file("web1/root", colliding)
     expect run_command("{arguments} --duration root:2=1m")
@@ -1353,7 +1330,7 @@ test "a FILE that could be two crontabs is refused, though only one has a job on
 }
 
 test "a line of an empty crontab isn't looked for in the commands" with scenarios {
-  with_crontabs(() => {
+  with_machine(() => {
     write_file("db", "")
     write_file("ops", colliding.replace("backup", "dump db:5432"))
     expect run_command("db ops {new_year} --duration db:5=1m")
@@ -1414,7 +1391,7 @@ test "in any option, a FILE:LINE picks the job on that line of the crontab named
     else => []
   }
 
-  with_crontabs(() => {
+  with_machine(() => {
     every_place = Namesake.all.map(file => "{file.shown}:1 {file.shown}:2").join(" ")
     write_file("decoy", "0 * * * * echo {every_place}\n0 * * * * anchor\n")
     var piped = "", places: List<Text> = ["decoy:1", "decoy:2"]
@@ -1441,7 +1418,7 @@ test "in any option, a FILE:LINE picks the job on that line of the crontab named
 
 test "a miswritten duration that starts with no digit stops the report" with scenarios {
   comment = each("# duration .5 hours", "# duration PT30M, usually", "# duration – 2h")
-  with_crontabs(() => {
+  with_machine(() => {
     write_file("ops", "{comment}\n0 1 * * * backup\n15 1 * * * billing\n")
     expect run_command("ops {new_year} --default-duration 1m")
       == refused(["ops:1: write \"# duration: LENGTH\" on a line of its own, above the job"])
@@ -1466,10 +1443,10 @@ test "a job that --ignore picks by accident is named, in the order of the inputs
 
     """
   options = "--from 2026-01-04 --zone UTC --limit 1 --ignore pollers:2 --ignore poll"
-  with_crontabs(() => {
+  with_machine(() => {
     write_file("ops", colliding.replace("backup", "apollo-backup"))
     write_file("blank", "")
     write_file("cron.d/pollers", "# duration: 5s\n*/5 * * * * poll-queue\n")
-    expect run_command("ops blank cron.d/pollers {options}") == with_assumptions(expected)
+    expect run_command("ops blank cron.d/pollers {options}") == reported(expected)
   })
 }
