@@ -495,7 +495,7 @@ fn expect_model_report(world: World, limit: Int, move: ModelMove? = none, ignore
     ran = run_in_world(world, options, world.crontab())
     if move is some(asked) and not model_move.is_due(world, asked) {
       expect ran == refused([
-        "--move job{asked.job}: stdin:{2 * asked.job + 3} isn't due on any of these dates",
+        "--move job{asked.job}: {model.place(asked.job)} isn't due on any of these dates",
       ])
       return
     }
@@ -531,7 +531,7 @@ fn busy_jobs() -> [ModelJob; 3] {
   ]
 }
 
-test "so is the report on a busy night, for each clock and date" with scenarios {
+test "the report on a busy night is the model's, for each clock and date" with scenarios {
   expect_model_report(
     World {
       jobs: busy_jobs(),
@@ -800,7 +800,7 @@ fn gappy_world(clock: ModelClock, first_day: u8, hours: Hours) -> World {
 
 const move_first = ModelMove { job: 0, allows: [false, false, false] }
 
-test "so is the report on a move among gaps, for each clock and date" with scenarios {
+test "the report on a move among gaps is the model's, for each clock and date" with scenarios {
   world = gappy_world(each(ModelClock.all), each(1, 2, 3), each(Hours.two, :night))
   expect_model_report(world, 60, move_first)
 }
@@ -808,8 +808,8 @@ test "so is the report on a move among gaps, for each clock and date" with scena
 // Edits the crontab as each row says, and reads the usual report. This doesn't use the model's
 // rules.
 fn expect_advice_works(world: World, move: ModelMove) {
-  moved = "stdin:{2 * move.job + 3}"
-  allowed = [0, 1, 2].filter(job => move.allows[job]).map(job => "stdin:{2 * job + 3}")
+  moved = model.place(move.job)
+  allowed = [0, 1, 2].filter(job => move.allows[job]).map(job => model.place(job))
   with_machine(() => {
     advice = run_in_world(world, "{move.options()} --all", world.crontab()).stdout
     for row in advice.lines() {
@@ -841,7 +841,8 @@ test "once a job is moved as advised, it runs, and only overlaps allowed jobs" (
   expect_advice_works(model_move.with_movable_job(world, move), move)
 }
 
-test "the same goes for a move among gaps, on each clock" with scenarios {
+test "a job that's moved into a gap as advised runs, and overlaps nothing, on each clock"
+    with scenarios {
   expect_advice_works(gappy_world(each(ModelClock.all), 2, each(Hours.two, :night)), move_first)
 }
 
@@ -1184,7 +1185,7 @@ test "--ignore leaves the other pairs as they were, and loses no overlap from th
   expect_only_ignored_pairs_go(world, ignored, limit)
 }
 
-test "the same goes for a busy night, on each clock" with scenarios {
+test "on a busy night, --ignore keeps the other pairs and the total, on each clock" with scenarios {
   world = World { jobs: busy_jobs(), clock: each(ModelClock.all), first_day: 2, more_days: 0 }
   expect_only_ignored_pairs_go(world, each(0, 1, 2), 3)
 }

@@ -210,7 +210,7 @@ pub fn offset_text(minutes: Int) -> Text {
   "{if minutes < 0 { "-" } else { "+" }}{time_text(minutes.abs())}"
 }
 
-// The jobs are on lines 3, 5 and 7.
+// Line 1 is blank or sets TZ. Then each job has a line for its duration, and one of its own.
 pub fn World.crontab(self) -> Text {
   var text = if @sets_tz { "TZ=Asia/Tokyo\n" } else { "\n" }
   for index, job in @jobs {
@@ -218,6 +218,12 @@ pub fn World.crontab(self) -> Text {
   }
 
   text
+}
+
+// The job's FILE:LINE, if that crontab is given on standard input.
+pub fn place(job: Int) -> Text {
+  line_numbers = [3, 5, 7]
+  "stdin:{line_numbers[job]}"
 }
 
 // The latest comes first, since they may be given in any order.

@@ -1,6 +1,6 @@
 // The report that the model in model.tests expects, from README.md and NOTES.md. It calls none of
 // the program's code, and puts just one space between columns.
-import ./model { ModelJob, ModelOverlap, ModelRun, World, offset_text, ticks, time_text }
+import ./model { ModelJob, ModelOverlap, ModelRun, World, offset_text, place, ticks, time_text }
 import ./model_move { ModelMove }
 
 const weekdays: List<Text> = ["Sun", "Mon", "Tue", "Wed", "Thu", "Fri", "Sat"]
@@ -32,8 +32,6 @@ fn tick_text(world: World, tick: Int) -> Text {
 fn showings(world: World, minute: Int) -> List<Int> {
   List.filled_by(2881, index => minute - 1440 + index).filter(tick => world.reading(tick) == minute)
 }
-
-fn place(job: Int) -> Text { "stdin:{2 * job + 3}" }
 
 fn job_line(world: World, job: Int) -> Text { "{place(job)} {world.jobs[job].fields()} job{job}" }
 
