@@ -1,24 +1,23 @@
 // These tests run the real main on a simulated machine.
 import server/scenarios { CommandResult, run_command, write_file }
-import ./model { Hours, ModelClock, ModelJob, World }
-import ./model_move { ModelMove }
-import ./model_report
 
-const full_backup = "# duration: 1h\n30 1 * * * backup --full\n"
-const sunday_billing = "0 3 1 * 0 billing\n"
+pub const full_backup = "# duration: 1h\n30 1 * * * backup --full\n"
+pub const sunday_billing = "0 3 1 * 0 billing\n"
 
-const berlin = "--offset +01:00 --change 2026-03-29T02:00=+02:00 --change 2026-10-25T03:00=+01:00"
-const plain_day = "--from 2026-03-01 --offset +00:00"
+pub const berlin =
+  "--offset +01:00 --change 2026-03-29T02:00=+02:00 --change 2026-10-25T03:00=+01:00"
+
+pub const plain_day = "--from 2026-03-01 --offset +00:00"
 
 // The machine starts with no files.
-fn with_machine(scene: fn()) { scenarios.run(main, autostart: false, scene) }
+pub fn with_machine(scene: fn()) { scenarios.run(main, autostart: false, scene) }
 
-fn refused(messages: [Str]) -> CommandResult {
+pub fn refused(messages: [Str]) -> CommandResult {
   CommandResult { exit_code: 2, stderr: messages.map(line => "cronclash: {line}\n").join("") }
 }
 
 // A whole report, given all that comes before the usual assumptions, and any lines after them.
-fn reported(sections: Str, last_lines: Str = "") -> CommandResult {
+pub fn reported(sections: Str, last_lines: Str = "") -> CommandResult {
   stdout = """
     {sections}
     ASSUMPTIONS
@@ -248,16 +247,16 @@ test "the earliest run that's still going is known to be a repeat" with scenario
   })
 }
 
-const march_tenth = "--from 2026-03-10 --zone UTC"
-const nightly = "# duration: 1h\n0 2 * * * backup\n"
-const nightly_table = """
+pub const march_tenth = "--from 2026-03-10 --zone UTC"
+pub const nightly = "# duration: 1h\n0 2 * * * backup\n"
+pub const nightly_table = """
     line   runs  takes  schedule   command
     ops:2  1     1h     0 2 * * *  backup
 
   """
 
 // The sections of a report on that date with no overlaps, and these lines under JOBS.
-fn quiet_day(jobs_lines: Str) -> Text {
+pub fn quiet_day(jobs_lines: Str) -> Text {
   """
     Cron runs on Tue 2026-03-10, local time (starting at UTC+00:00)
 
@@ -404,7 +403,8 @@ table InputLine  | text: Str               | is_job: Bool | is_tz: Bool {
 }
 
 type Inputs = Map<InputFile, List<InputLine>> where it.size > 0
-type Limit = Int where 0 <= it <= 6
+
+pub type Limit = Int where 0 <= it <= 6
 
 // The report on those inputs, as its lines.
 fn report_on(inputs: Inputs, limit: Limit, more_arguments: Str = "") -> List<Text> {
@@ -477,78 +477,12 @@ test "each line that sets TZ adds its note to the end, and changes nothing else"
   })
 }
 
-fn run_in_world(world: World, options: Str, crontab_text: Str) -> CommandResult {
-  dates =
-    "--from {model.date_text(world.first_minute())} --to {model.date_text(world.last_minute())}"
-  changes = world.change_texts().map(text => "--change {text}").join(" ")
-  clock_arguments = "--offset {model.offset_text(world.clock.offset)} {changes}"
-  write_file("placeholder", "")
-  files = if world.has_placeholder { "placeholder -" } else { "-" }
-  run_command("{files} {dates} {clock_arguments} {options}", input: crontab_text)
-}
-
-fn ignoring(ignored: [Int]) -> Text { ignored.map(job => "--ignore job{job}").join(" ") }
-
-fn expect_model_report(world: World, limit: Int, move: ModelMove? = none, ignored: List<Int> = []) {
-  with_machine(() => {
-    options = "--limit {limit} {move?.options() else ""} {ignoring(ignored)}"
-    ran = run_in_world(world, options, world.crontab())
-    if move is some(asked) and not model_move.is_due(world, asked) {
-      expect ran == refused([
-        "--move job{asked.job}: {model.place(asked.job)} isn't due on any of these dates",
-      ])
-      return
-    }
-
-    expect ran.exit_code == 0 and ran.stderr == ""
-    printed = ran.stdout.lines()
-      .filter(line => not line.is_empty())
-      .map(line => line.words().list().join(" "))
-    expect printed == model_report.expected_lines(world, limit, move, ignored)
-  })
-}
-
-test "every line of the report is the model's" (world: World, limit: Limit) with scenarios {
-  expect_model_report(world, limit)
-}
-
-// Generated jobs are often not due. These run all night, and their day fields match in a different
-// way on each day, so that a reason for the wrong date shows.
-fn busy_jobs() -> [ModelJob; 3] {
-  either = ModelJob {
-    minutes: :ends,
-    hours: :night,
-    days: :several,
-    months: :star,
-    weekdays: :weekend,
-    takes: :just_over,
-  }
-
-  [
-    either,
-    ModelJob { ..either, minutes: :halves, days: :star, weekdays: :star, takes: :half_hour },
-    ModelJob { ..either, minutes: :zero, days: :odd, weekdays: :stepped, takes: :long },
-  ]
-}
-
-test "the report on a busy night is the model's, for each clock and date" with scenarios {
-  expect_model_report(
-    World {
-      jobs: busy_jobs(),
-      clock: each(ModelClock.all),
-      first_day: each(1, 2, 3),
-      more_days: 0,
-    },
-    6,
-  )
-}
-
 // A poller on line 2, and a nightly job on line 4.
-fn poller_and(command: Str, takes: Str) -> Text {
+pub fn poller_and(command: Str, takes: Str) -> Text {
   "# duration: 30s\n*/5 * * * * poll-queue\n# duration: {takes}\n30 1 * * * {command}\n"
 }
 
-const invoicing = "# duration: 45m\n0 2 1 * 0 send-invoices\n"
+pub const invoicing = "# duration: 45m\n0 2 1 * 0 send-invoices\n"
 
 test "the clear times for a job that may overlap a poller, nearest first" with scenarios {
   expected = """
@@ -769,81 +703,6 @@ test "a move that can't be made is refused, with no report" with scenarios {
     expect run_command("ops billing {march_tenth} --move invoices")
       == refused(["--move invoices: billing:2 isn't due on any of these dates"])
   })
-}
-
-test "every line of the report on a move is the model's" (
-  world: World,
-  move: ModelMove,
-  limit: Limit,
-) with scenarios {
-  expect_model_report(model_move.with_movable_job(world, move), limit, move)
-}
-
-// Generated jobs are often not due, or leave no time clear. These leave several stretches.
-fn gappy_world(clock: ModelClock, first_day: u8, hours: Hours) -> World {
-  moved = ModelJob {
-    minutes: :single,
-    hours,
-    days: :star,
-    months: :star,
-    weekdays: :star,
-    takes: if hours is :two { :just_over } else { :brief },
-  }
-
-  jobs = [
-    moved,
-    ModelJob { ..moved, minutes: :ends, hours: :stepped, days: :odd, takes: :second },
-    ModelJob { ..moved, minutes: :zero, hours: :night, weekdays: :weekend, takes: :half_hour },
-  ]
-  World { jobs, clock, first_day, more_days: 0 }
-}
-
-const move_first = ModelMove { job: 0, allows: [false, false, false] }
-
-test "the report on a move among gaps is the model's, for each clock and date" with scenarios {
-  world = gappy_world(each(ModelClock.all), each(1, 2, 3), each(Hours.two, :night))
-  expect_model_report(world, 60, move_first)
-}
-
-// Edits the crontab as each row says, and reads the usual report. This doesn't use the model's
-// rules.
-fn expect_advice_works(world: World, move: ModelMove) {
-  moved = model.place(move.job)
-  allowed = [0, 1, 2].filter(job => move.allows[job]).map(job => model.place(job))
-  with_machine(() => {
-    advice = run_in_world(world, "{move.options()} --all", world.crontab()).stdout
-    for row in advice.lines() {
-      words = row.words().list()
-      if words is not [_, "to", ..] { continue }
-      edited = world.crontab().replace(
-        "{world.jobs[move.job].fields()} job{move.job}",
-        "{words[3..8].join(" ")} job{move.job}",
-      )
-      ran = run_in_world(world, "", edited)
-      expect ran.exit_code == 0
-      for line in ran.stdout.lines() {
-        match line.words().list() {
-          [a, "and", b, "overlap", ..] if a == moved => expect allowed.has(b)
-          [a, "and", b, "overlap", ..] if b == moved => expect allowed.has(a)
-          [a, "runs", "into", ..] if a == moved => expect allowed.has(a)
-          [a, count, ..] if a == moved and line.starts_with("  stdin") => expect count != "0"
-          else => {}
-        }
-      }
-    }
-  })
-}
-
-test "once a job is moved as advised, it runs, and only overlaps allowed jobs" (
-  world: World,
-  move: ModelMove,
-) with scenarios {
-  expect_advice_works(model_move.with_movable_job(world, move), move)
-}
-
-test "a job that's moved into a gap as advised runs, and overlaps nothing, on each clock"
-    with scenarios {
-  expect_advice_works(gappy_world(each(ModelClock.all), 2, each(Hours.two, :night)), move_first)
 }
 
 test "nothing in MOVE can send controls to the terminal" with scenarios {
@@ -1124,73 +983,7 @@ test "the help has --ignore" with scenarios {
   with_machine(() => { expect run_command("--help").stdout.contains("--ignore JOB") })
 }
 
-type JobIndex = Int where 0 <= it < 3
-
-// Two picks, which may be the same, always leave one of the model's three jobs.
-test "every line of the report with ignored jobs is the model's" (
-  world: World,
-  first: JobIndex,
-  second: JobIndex,
-  limit: Limit,
-) with scenarios {
-  expect_model_report(world, limit, ignored: [first, second])
-}
-
-// The number of overlaps in one paragraph of OVERLAPS.
-fn overlaps_in(paragraph: Str) -> Int {
-  count = match paragraph.lines()[0].replace(",", "").words().list() {
-    ["None", ..] => 0
-    ["Overlaps", "with", "ignored", "jobs:", digits] => digits.to_int()
-    [_, "and", _, "overlap", word, ..] | [_, "runs", "into", _, _, _, _, word, ..] => if word
-        == "once" {
-      1
-    } else {
-      word.to_int()
-    }
-    else => none
-  }
-
-  count else panic("the paragraph has no count")
-}
-
-// The report's heading, the paragraphs of OVERLAPS that count overlaps, and the later sections.
-fn taken_apart(report_text: Str) -> (Text, List<Text>, Text) {
-  (top, some(rest)) = report_text.cut_text("\nOVERLAPS\n") else panic("no OVERLAPS")
-  (middle, some(end)) = rest.cut_text("\n\nCLOCK CHANGES\n") else panic("no CLOCK CHANGES")
-  paragraphs = middle.split_text("\n\n").map(paragraph => "{paragraph}")
-  (top.lines()[0], paragraphs.filter(paragraph => not paragraph.ends_with(still_going)), end)
-}
-
-// Compares the program's reports with and without --ignore. This doesn't use the model's rules.
-fn expect_only_ignored_pairs_go(world: World, ignored: JobIndex, limit: Limit) {
-  with_machine(() => {
-    (heading, paragraphs, end) =
-      taken_apart(run_in_world(world, "--limit {limit}", world.crontab()).stdout)
-    (new_heading, new_paragraphs, new_end) = taken_apart(
-      run_in_world(world, "--limit {limit} --ignore job{ignored}", world.crontab()).stdout
-    )
-    expect new_heading == heading and new_end == end
-    expect new_paragraphs.filter(text => not text.starts_with("  Overlaps with ignored jobs"))
-      == paragraphs.filter(text => not text.contains("job{ignored}"))
-    expect new_paragraphs.sum(text => overlaps_in(text))
-      == paragraphs.sum(text => overlaps_in(text))
-  })
-}
-
-test "--ignore leaves the other pairs as they were, and loses no overlap from the counts" (
-  world: World,
-  ignored: JobIndex,
-  limit: Limit,
-) with scenarios {
-  expect_only_ignored_pairs_go(world, ignored, limit)
-}
-
-test "on a busy night, --ignore keeps the other pairs and the total, on each clock" with scenarios {
-  world = World { jobs: busy_jobs(), clock: each(ModelClock.all), first_day: 2, more_days: 0 }
-  expect_only_ignored_pairs_go(world, each(0, 1, 2), 3)
-}
-
-const still_going =
+pub const still_going =
   "is still going when the range ends. A later --to would show any overlaps after that."
 
 test "Sunday's report warns of a run that goes on into Monday" with scenarios {
@@ -1273,28 +1066,6 @@ test "the warnings come last whatever the limit, and not for a job that's ignore
   })
 }
 
-// At midnight, one of these has just ended, one has a second left, and one is from the day before.
-// One of the clocks jumps over a whole date, so that its range ends as it starts.
-test "the warnings are the model's for runs around the end of the range, on each clock and date"
-    with scenarios {
-  late = ModelJob {
-    minutes: :zero,
-    hours: :night,
-    days: :star,
-    months: :star,
-    weekdays: :star,
-    takes: :hour,
-  }
-
-  jobs = [
-    late,
-    ModelJob { ..late, takes: :just_over },
-    ModelJob { ..late, hours: :two, weekdays: :stepped, takes: :two_days },
-  ]
-  world = World { jobs, clock: each(ModelClock.all), first_day: each(1, 2, 3), more_days: 0 }
-  expect_model_report(world, 0)
-}
-
 test "a warning can't send controls to the terminal" with scenarios {
   with_machine(() => {
     write_file("a\u{1b}b", "0 23 * * * backup\n")
@@ -1303,9 +1074,11 @@ test "a warning can't send controls to the terminal" with scenarios {
   })
 }
 
-const colliding = "# duration: 2h\n0 1 * * * backup\n# duration: 10m\n0 2 * * * billing\n"
+pub const colliding = "# duration: 2h\n0 1 * * * backup\n# duration: 10m\n0 2 * * * billing\n"
+
 const retired = "# retired\n# 0 1 * * * ping\n"
-const new_year = "--from 2026-01-01 --zone UTC"
+
+pub const new_year = "--from 2026-01-01 --zone UTC"
 
 test "a line of a crontab with no jobs isn't looked for in another folder" with scenarios {
   with_machine(() => {
