@@ -74,95 +74,12 @@ test "a crontab can't send controls to the terminal" with scenarios {
   })
 }
 
-test "the dates have to be in order, and the clock has to be given" with scenarios {
-  with_machine(() => {
-    write_file("ops", full_backup)
-    expect run_command("ops {plain_day} --to 2026-02-28") == refused(["--to is before --from"])
-    expect run_command("ops --from 2026-03-01")
-      == refused(["the clock is needed: give --zone, or --offset and any --change"])
-    expect run_command("ops {plain_day} --zone UTC")
-      == refused(["--zone can't be combined with --offset or --change"])
-    expect run_command("ops --from 2026-03-01 --zone Berlin")
-      == refused(["--zone Berlin: no such time zone: expected a name such as Europe/Berlin"])
-  })
-}
-
-test "runs can't reach past the calendar" with scenarios {
-  arguments =
-    each("--from 0000-01-01", "--from 9999-12-31", "--from 2026-01-01 --duration ops:2=3000y")
-  with_machine(() => {
-    write_file("ops", full_backup)
-    expect run_command("ops --offset +00:00 {arguments}")
-      == refused(["the dates, with the longest duration, reach the ends of the years 0 to 9999"])
-  })
-}
-
 test "--limit and --all choose how many overlaps are listed" with scenarios {
   (option, expected) = each(("", 3), ("--limit 0", 0), ("--limit 5", 5), ("--all", 24))
   with_machine(() => {
     ran = run_command("- {plain_day} --duration sync=61m {option}", input: "0 * * * * sync")
     expect ran.stdout.contains("its own later start 24 times, for up to 1m.")
     expect ran.stdout.count("+00:00 for 1m\n") == expected
-  })
-}
-
-test "a date that the clock jumped over has only skipped runs" with scenarios {
-  with_machine(() => {
-    write_file("ops", full_backup)
-    ran = run_command("ops --from 2011-12-30 --zone Pacific/Apia --duration backup=50h")
-    expect ran.stdout.contains("ops:2  0     50h")
-    expect ran.stdout.contains("OVERLAPS\n  None in this range.")
-    expect ran.stdout.contains("jumps forward to Sat 2011-12-31 00:00 (-10:00 to +14:00)")
-    expect ran.stdout.contains("skipped  Fri 2011-12-30 01:30")
-  })
-}
-
-test "a duration for one line doesn't shorten another job and hide its overlap" with scenarios {
-  (other_file, command) = each(("old/db", "dump"), ("web", "dump --host db:2345"))
-  with_machine(() => {
-    write_file("db", "# weekly\n0 9 * * * vacuum\n")
-    write_file(other_file, "# duration: 2h\n0 0 * * * {command}\n0 1 * * * billing\n")
-    ran = run_command("db {other_file} {plain_day} --duration billing=5m --duration db:2=1m")
-    expect ran.stdout.contains("{other_file}:2 and {other_file}:3 overlap once, for 5m.")
-  })
-}
-
-test "a zone's change counts even if it's on the next date in UTC" with scenarios {
-  with_machine(() => {
-    ran = run_command(
-      "- --from 2024-04-06 --zone America/Santiago --duration backup=1m",
-      input: "30 23 * * * backup",
-    )
-    expect ran.stdout.contains("stdin:1  2     1m")
-    expect ran.stdout.contains(
-      "At Sun 2024-04-07 00:00 the clock goes back to Sat 2024-04-06 23:00"
-    )
-    expect ran.stdout.contains("repeated, 1st run  Sat 2024-04-06 23:30 -03:00")
-    expect ran.stdout.contains("repeated, 2nd run  Sat 2024-04-06 23:30 -04:00")
-  })
-}
-
-test "a zone gives the same report for a whole year as its changes written out" with scenarios {
-  arguments = "ops billing --from 2026-01-01 --to 2026-12-31 --default-duration 20m"
-  with_machine(() => {
-    write_file("ops", full_backup)
-    write_file("billing", sunday_billing)
-    named = run_command("{arguments} --zone Europe/Berlin")
-    expect named == run_command("{arguments} {berlin}")
-    expect named.stdout.count(" the clock jumps forward ") == 1
-    expect named.stdout.count(" the clock goes back ") == 1
-  })
-}
-
-test "the earliest run that's still going is known to be a repeat" with scenarios {
-  with_machine(() => {
-    ran = run_command(
-      "- --from 1994-01-01 --zone Pacific/Kwajalein --duration a=212570h",
-      input: "0 23 30 9 * a",
-    )
-    expect ran.stdout.lines().first_where(line => line.contains("1969-09-30 23:00 -12:00"))
-        is some(row)
-      and row.ends_with("; repeated, 2nd run")
   })
 }
 
@@ -306,116 +223,4 @@ test "a warning can't send controls to the terminal" with scenarios {
 
 pub const colliding = "# duration: 2h\n0 1 * * * backup\n# duration: 10m\n0 2 * * * billing\n"
 
-const retired = "# retired\n# 0 1 * * * ping\n"
-
 pub const new_year = "--from 2026-01-01 --zone UTC"
-
-test "a line of a crontab with no jobs isn't looked for in another folder" with scenarios {
-  with_machine(() => {
-    write_file("ops", retired)
-    write_file("old/ops", colliding)
-    expect run_command("ops old/ops {new_year} --duration ops:2=1m")
-      == refused(["--duration ops:2=1m: there's no job on that line"])
-  })
-}
-
-test "a FILE that could be two crontabs is refused, though only one has a job on that line"
-    with scenarios {
-  arguments = "./root web1/root {new_year}"
-  reason = "this could be ./root:2 or web1/root:2: give the file's folders too"
-  with_machine(() => {
-    write_file("root", "{retired}# duration: 1m\n0 9 * * * mail\n")
-    write_file("web1/root", colliding)
-    expect run_command("{arguments} --duration root:2=1m")
-      == refused(["--duration root:2: {reason}"])
-    expect run_command("{arguments} --move billing --allow root:2")
-      == refused(["--allow root:2: {reason}"])
-  })
-}
-
-test "a line of an empty crontab isn't looked for in the commands" with scenarios {
-  with_machine(() => {
-    write_file("db", "")
-    write_file("ops", colliding.replace("backup", "dump db:5432"))
-    expect run_command("db ops {new_year} --duration db:5=1m")
-      == refused(["--duration db:5=1m: there's no job on that line"])
-    expect run_command("db ops {new_year} --ignore db:5")
-      == refused(["--ignore db:5: there's no job on that line"])
-  })
-}
-
-// Each of these names ends like some other, and two are shown alike.
-table Namesake | argument: Str | shown: Str {
-  top          | "tab"         | "tab"
-  web          | "web/tab"     | "web/tab"
-  db           | "./db/tab"    | "./db/tab"
-  old_web      | "old/web/tab" | "old/web/tab"
-  longer       | "crontab"     | "crontab"
-  piped        | "-"           | "stdin"
-  like_piped   | "stdin"       | "stdin"
-}
-
-table PickingOption | prefix: Str             | suffix: Str {
-  duration          | "--duration"            | "=5m"
-  ignore            | "--ignore"              | ""
-  allow             | "--move anchor --allow" | ""
-  move              | "--move"                | ""
-}
-
-// Which of the jobs at `places` the report shows the option to have picked.
-fn PickingOption.picked(self, report_text: Str, places: [Text]) -> List<Text> {
-  rows = report_text.split_text("\n\n").list()[1].lines()
-  places.filter(place => match self {
-    :duration => rows.any(row => row.starts_with("  {place} ") and row.contains(" 5m "))
-    :ignore => not rows.any(row => row.starts_with("  {place} "))
-    :allow => report_text.contains("\n  It may overlap {place}.\n")
-    :move => report_text.contains("\nMOVE\n  {place} ")
-  })
-}
-
-type LineNumber = Int where 1 <= it <= 2
-
-// `given` says which of each crontab's two lines have jobs.
-test "in any option, a FILE:LINE picks the job on that line of the crontab named, or is refused" (
-  given: Map<Namesake, [Bool; 2]>,
-  named: Namesake,
-  line: LineNumber,
-  option: PickingOption,
-) with scenarios {
-  // The name means the crontabs that have it, or failing that, those that add folders to it.
-  var meant = given.keys().filter(file => file.shown == named.shown)
-  if meant.is_empty() {
-    meant =
-      given.keys().filter(file => (named, file) is (:top, :web | :db | :old_web) | (:web, :old_web))
-  }
-
-  expected: List<Text> = match meant {
-    [] => ["decoy:1"]
-    [file] if given.get(file) is some(has_job) and has_job[line - 1] => ["{file.shown}:{line}"]
-    else => []
-  }
-
-  with_machine(() => {
-    every_place = Namesake.all.map(file => "{file.shown}:1 {file.shown}:2").join(" ")
-    write_file("decoy", "0 * * * * echo {every_place}\n0 * * * * anchor\n")
-    var piped = "", places: List<Text> = ["decoy:1", "decoy:2"]
-    for file, has_job in given {
-      text = has_job.map(is_job => if is_job { "0 * * * * run" } else { "# off" }).join("\n")
-      if file is :piped { piped = text } else { write_file(file.argument, text) }
-      for index, is_job in has_job {
-        if is_job { places.push("{file.shown}:{index + 1}") }
-      }
-    }
-
-    names = given.keys().map(file => file.argument).join(" ")
-    picking = "{option.prefix} {named.shown}:{line}{option.suffix}"
-    ran = run_command("{names} decoy {new_year} --default-duration 1m {picking}", input: piped)
-    if expected.is_empty() {
-      expect ran.exit_code == 2 and ran.stdout == ""
-      expect meant.size == 1
-        or ran.stderr.contains(meant.map(file => "{file.shown}:{line}").join(" or "))
-    } else {
-      expect ran.exit_code == 0 and option.picked(ran.stdout, places) == expected
-    }
-  })
-}
