@@ -1,13 +1,35 @@
-// These tests run the real main on a simulated machine.
+// These tests, and those in command/, run the real main on a simulated machine. That folder has a
+// file for each subject. This one has the helpers that they share, and the everyday report.
 import server/scenarios { CommandResult, run_command, write_file }
 
 pub const full_backup = "# duration: 1h\n30 1 * * * backup --full\n"
 pub const sunday_billing = "0 3 1 * 0 billing\n"
 
+pub const nightly = "# duration: 1h\n0 2 * * * backup\n"
+pub const nightly_table = """
+    line   runs  takes  schedule   command
+    ops:2  1     1h     0 2 * * *  backup
+
+  """
+
+// A poller on line 2, and a nightly job on line 4.
+pub fn poller_and(command: Str, takes: Str) -> Text {
+  "# duration: 30s\n*/5 * * * * poll-queue\n# duration: {takes}\n30 1 * * * {command}\n"
+}
+
+pub const invoicing = "# duration: 45m\n0 2 1 * 0 send-invoices\n"
+
+pub const colliding = "# duration: 2h\n0 1 * * * backup\n# duration: 10m\n0 2 * * * billing\n"
+
 pub const berlin =
   "--offset +01:00 --change 2026-03-29T02:00=+02:00 --change 2026-10-25T03:00=+01:00"
 
 pub const plain_day = "--from 2026-03-01 --offset +00:00"
+pub const march_tenth = "--from 2026-03-10 --zone UTC"
+pub const new_year = "--from 2026-01-01 --zone UTC"
+
+pub const still_going =
+  "is still going when the range ends. A later --to would show any overlaps after that."
 
 // The machine starts with no files.
 pub fn with_machine(scene: fn()) { scenarios.run(main, autostart: false, scene) }
@@ -29,6 +51,24 @@ pub fn reported(sections: Str, last_lines: Str = "") -> CommandResult {
     """
   CommandResult { stdout }
 }
+
+// The sections of a report on `march_tenth` with no overlaps, and these lines under JOBS.
+pub fn quiet_day(jobs_lines: Str) -> Text {
+  """
+    Cron runs on Tue 2026-03-10, local time (starting at UTC+00:00)
+
+    JOBS
+    {jobs_lines}
+    OVERLAPS
+      None in this range.
+
+    CLOCK CHANGES
+      None in this range.
+
+    """
+}
+
+pub type Limit = Int where 0 <= it <= 6
 
 test "why the backup and the billing job ran together, from a file and standard input"
     with scenarios {
@@ -63,17 +103,6 @@ test "why the backup and the billing job ran together, from a file and standard 
   })
 }
 
-test "a crontab can't send controls to the terminal" with scenarios {
-  with_machine(() => {
-    listed = run_command("- --duration a=1m {plain_day}", input: concat([
-      "0 0 * * * a\u{1b}[2J\tb",
-      [0xff],
-    ]))
-    expect listed.stdout.contains("a\u{fffd}[2J b\u{fffd}\n")
-    expect run_command("- {plain_day}", input: "\u{1b}c 0 * * * a").stderr.contains("\\x1bc")
-  })
-}
-
 test "--limit and --all choose how many overlaps are listed" with scenarios {
   (option, expected) = each(("", 3), ("--limit 0", 0), ("--limit 5", 5), ("--all", 24))
   with_machine(() => {
@@ -82,145 +111,3 @@ test "--limit and --all choose how many overlaps are listed" with scenarios {
     expect ran.stdout.count("+00:00 for 1m\n") == expected
   })
 }
-
-pub const march_tenth = "--from 2026-03-10 --zone UTC"
-pub const nightly = "# duration: 1h\n0 2 * * * backup\n"
-pub const nightly_table = """
-    line   runs  takes  schedule   command
-    ops:2  1     1h     0 2 * * *  backup
-
-  """
-
-// The sections of a report on that date with no overlaps, and these lines under JOBS.
-pub fn quiet_day(jobs_lines: Str) -> Text {
-  """
-    Cron runs on Tue 2026-03-10, local time (starting at UTC+00:00)
-
-    JOBS
-    {jobs_lines}
-    OVERLAPS
-      None in this range.
-
-    CLOCK CHANGES
-      None in this range.
-
-    """
-}
-
-pub type Limit = Int where 0 <= it <= 6
-
-// A poller on line 2, and a nightly job on line 4.
-pub fn poller_and(command: Str, takes: Str) -> Text {
-  "# duration: 30s\n*/5 * * * * poll-queue\n# duration: {takes}\n30 1 * * * {command}\n"
-}
-
-pub const invoicing = "# duration: 45m\n0 2 1 * 0 send-invoices\n"
-
-test "nothing in MOVE can send controls to the terminal" with scenarios {
-  with_machine(() => {
-    write_file("a\u{1b}b", "0 * * * * sync\u{1b}[2J\tnow\n* * * * * poll\n")
-    ran = run_command("'a\u{1b}b' {march_tenth} --default-duration 2h --move sync --allow sync")
-    expect ran.stdout.contains("""
-      MOVE
-        a\u{fffd}b:1  0 * * * *  sync\u{fffd}[2J now
-        It may overlap a\u{fffd}b:1.
-          No time is clear.
-          a\u{fffd}b:2 is in the way at 60 of 60 times.
-      """)
-  })
-}
-
-pub const still_going =
-  "is still going when the range ends. A later --to would show any overlaps after that."
-
-test "Sunday's report warns of a run that goes on into Monday" with scenarios {
-  expected = """
-    Cron runs on Sun 2026-01-04, local time (starting at UTC+00:00)
-
-    JOBS
-      line   runs  takes  schedule     command
-      ops:2  1     2h     30 23 * * 0  backup
-      ops:4  0     10m    0 0 * * 1    billing
-
-    OVERLAPS
-      None in this range.
-
-      ops:2 {still_going}
-
-    CLOCK CHANGES
-      None in this range.
-
-    """
-  with_machine(() => {
-    write_file("ops", "# duration: 2h\n30 23 * * 0 backup\n# duration: 10m\n0 0 * * 1 billing\n")
-    expect run_command("ops --from 2026-01-04 --zone UTC") == reported(expected)
-  })
-}
-
-test "the warnings come last whatever the limit, and not for a job that's ignored or just ending"
-    with scenarios {
-  crontab_text = """
-    # duration: 23h
-    1 0 * * 0 scrub
-    # duration: 1h
-    0 23 * * * export
-    # duration: 48h
-    0 12 * * 6 archive
-    # duration: 90s
-    59 23 * * * poll
-
-    """
-  expected = """
-    Cron runs on Sun 2026-03-29, local time (starting at UTC+01:00)
-
-    JOBS
-      line   runs  takes  schedule    command
-      ops:2  1     23h    1 0 * * 0   scrub
-      ops:4  1     1h     0 23 * * *  export
-      ops:6  0     48h    0 12 * * 6  archive
-      Ignored jobs: 1 (ops:8)
-
-    OVERLAPS
-      ops:2 and ops:6 overlap once, for 23h.
-        ops:2  1 0 * * 0   scrub
-        ops:6  0 12 * * 6  archive
-        ... and 1 more (--all lists them). The last of all is at Sun 2026-03-29 00:01 +01:00.
-
-      ops:2 and ops:4 overlap once, for 1h.
-        ops:2  1 0 * * 0   scrub
-        ops:4  0 23 * * *  export
-        ... and 1 more (--all lists them). The last of all is at Sun 2026-03-29 23:00 +02:00.
-
-      ops:4 and ops:6 overlap once, for 1h.
-        ops:4  0 23 * * *  export
-        ops:6  0 12 * * 6  archive
-        ... and 1 more (--all lists them). The last of all is at Sun 2026-03-29 23:00 +02:00.
-
-      Overlaps with ignored jobs: 4
-
-      ops:2 {still_going}
-      ops:6 {still_going}
-
-    CLOCK CHANGES
-      At Sun 2026-03-29 02:00 the clock jumps forward to 03:00 (+01:00 to +02:00).
-        No run in this range is due in that time.
-
-    """
-  with_machine(() => {
-    write_file("ops", crontab_text)
-    expect run_command("ops --from 2026-03-29 --zone Europe/Berlin --limit 0 --ignore poll")
-      == reported(expected)
-  })
-}
-
-test "a warning can't send controls to the terminal" with scenarios {
-  with_machine(() => {
-    write_file("a\u{1b}b", "0 23 * * * backup\n")
-    expect run_command("'a\u{1b}b' {march_tenth} --default-duration 2h").stdout
-      .contains("\n\n  a\u{fffd}b:1 {still_going}\n\n")
-  })
-}
-
-pub const colliding = "# duration: 2h\n0 1 * * * backup\n# duration: 10m\n0 2 * * * billing\n"
-
-pub const new_year = "--from 2026-01-01 --zone UTC"
