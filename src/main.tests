@@ -1,5 +1,5 @@
 // These tests, and those in command/, run the real main on a simulated machine. That folder has a
-// file for each subject. This one has the helpers that they share, and the everyday report.
+// file for each subject. This one has the helpers that they share, and the tests that span them.
 import server/scenarios { CommandResult, run_command, write_file }
 
 pub const full_backup = "# duration: 1h\n30 1 * * * backup --full\n"
@@ -109,5 +109,30 @@ test "--limit and --all choose how many overlaps are listed" with scenarios {
     ran = run_command("- {plain_day} --duration sync=61m {option}", input: "0 * * * * sync")
     expect ran.stdout.contains("its own later start 24 times, for up to 1m.")
     expect ran.stdout.count("+00:00 for 1m\n") == expected
+  })
+}
+
+test "of several mistakes in the options, the first in this order is refused" with scenarios {
+  mistakes = [
+    ("--to 2026-03-09", "--to is before --from"),
+    ("missing", "missing: no such file"),
+    ("--duration tab:2=soon", "--duration tab:2=soon: expected whole seconds"),
+    ("--duration tab:2=1m", "--duration tab:2: this could be"),
+    ("--default-duration soon", "--default-duration soon: expected whole seconds"),
+    ("--duration nope=1m", "--duration nope=1m: no job has"),
+    ("--ignore nope", "--ignore can't be combined with --move"),
+    ("--move ops:2", "--move was given twice"),
+    ("--allow nope", "--allow nope: no job has"),
+    ("--allow tab:2", "--allow tab:2: this could be"),
+    ("--duration ops:2=9000y", "the dates, with the longest duration,"),
+    ("--offset +00:00", "--zone can't be combined"),
+  ]
+  made = mistakes[each(0..mistakes.size)..]
+  with_machine(() => {
+    for name in ["ops", "a/tab", "b/tab"] { write_file(name, nightly) }
+    options = made.map(mistake => mistake.0).join(" ")
+    ran = run_command("ops a/tab b/tab {march_tenth} --move ops:2 {options}")
+    expect ran.exit_code == 2 and ran.stdout == "" and ran.stderr.lines().size == 1
+    expect ran.stderr.starts_with("cronclash: {made[0].1}")
   })
 }

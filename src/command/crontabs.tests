@@ -145,6 +145,31 @@ test "each line that sets TZ is given last, whatever the limit" with scenarios {
   })
 }
 
+test "the notes on TZ and on a crontab with no jobs are given with --move too" with scenarios {
+  expected = """
+    Cron runs on Tue 2026-03-10, local time (starting at UTC+00:00)
+
+    JOBS
+      line   runs  takes  schedule    command
+      ops:3  1     25h    0 12 * * *  reindex
+      stdin has no jobs.
+
+    MOVE
+      ops:3  0 12 * * *  reindex
+      It may overlap ops:3.
+        00:00 to 23:59  0 12 * * *  as now
+
+    CLOCK CHANGES
+      None in this range.
+
+    """
+  with_machine(() => {
+    write_file("ops", "TZ=UTC\n# duration: 25h\n0 12 * * * reindex\n")
+    expect run_command("ops - --from 2026-03-10 --zone UTC --move reindex --allow reindex")
+      == reported(expected, "  ops:1 {sets_tz}\n")
+  })
+}
+
 test "what only looks like TZ gets no note, and nor does a job that isn't due" with scenarios {
   jobs_table = """
       line      runs  takes         schedule   command

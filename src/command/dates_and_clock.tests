@@ -1,6 +1,6 @@
-// The range of dates, and the clock that --zone gives.
+// The range of dates, and the clock that --zone or --change gives.
 import server/scenarios { run_command, write_file }
-import ../main { berlin, full_backup, plain_day, refused, sunday_billing, with_machine }
+import ../main { berlin, full_backup, plain_day, refused, reported, sunday_billing, with_machine }
 
 test "the dates have to be in order, and the clock has to be given" with scenarios {
   with_machine(() => {
@@ -72,5 +72,34 @@ test "the earliest run that's still going is known to be a repeat" with scenario
     expect ran.stdout.lines().first_where(line => line.contains("1969-09-30 23:00 -12:00"))
         is some(row)
       and row.ends_with("; repeated, 2nd run")
+  })
+}
+
+test "changes may be given in any order, and a repeated run can meet itself" with scenarios {
+  expected = """
+    Cron runs on Sun 2026-11-01, local time (starting at UTC-04:00)
+
+    JOBS
+      line   runs  takes  schedule    command
+      ops:2  2     1h10m  30 1 * * 7  backup
+
+    OVERLAPS
+      ops:2 runs into its own later start once, for 10m.
+        ops:2  30 1 * * 7  backup
+        Sun 2026-11-01 01:30 -05:00 for 10m, only because the clock changed
+          ops:2  Sun 2026-11-01 01:30 -04:00 to 01:40 -05:00  weekday (Sun) matched; repeated, 1st run
+          ops:2  Sun 2026-11-01 01:30 -05:00 to 02:40         weekday (Sun) matched; repeated, 2nd run
+
+    CLOCK CHANGES
+      At Sun 2026-11-01 02:00 the clock goes back to 01:00 (-04:00 to -05:00).
+        ops:2  30 1 * * 7  backup
+          repeated, 1st run  Sun 2026-11-01 01:30 -04:00  weekday (Sun) matched
+          repeated, 2nd run  Sun 2026-11-01 01:30 -05:00  weekday (Sun) matched
+
+    """
+  options = "--change 2026-11-01T02:00=-05:00 --change 2026-03-08T02:00=-04:00"
+  with_machine(() => {
+    write_file("ops", "# duration: 70m\n30 1 * * 7 backup\n")
+    expect run_command("ops --from 2026-11-01 --offset -05:00 {options}") == reported(expected)
   })
 }

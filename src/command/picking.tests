@@ -1,6 +1,6 @@
 // Which job a FILE:LINE picks, in any option.
 import server/scenarios { run_command, write_file }
-import ../main { colliding, new_year, plain_day, refused, with_machine }
+import ../main { colliding, march_tenth, new_year, plain_day, refused, with_machine }
 
 const retired = "# retired\n# 0 1 * * * ping\n"
 
@@ -45,6 +45,19 @@ test "a line of an empty crontab isn't looked for in the commands" with scenario
       == refused(["--duration db:5=1m: there's no job on that line"])
     expect run_command("db ops {new_year} --ignore db:5")
       == refused(["--ignore db:5: there's no job on that line"])
+  })
+}
+
+test "with both - and a file named stdin, stdin:LINE could be either" with scenarios {
+  with_machine(() => {
+    write_file("stdin", "0 1 * * * backup\n")
+    expect run_command(
+      "stdin - --from 2026-03-10 --zone UTC --default-duration 1m --ignore stdin:1",
+      input: "0 2 * * * billing\n",
+    )
+      == refused([
+        "--ignore stdin:1: this could be stdin:1 or stdin:1: give the file's folders too",
+      ])
   })
 }
 

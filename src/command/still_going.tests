@@ -81,3 +81,28 @@ test "the warnings come last whatever the limit, and not for a job that's ignore
       == reported(expected)
   })
 }
+
+test "a run that crosses a date that the clock jumped over gets its warning" with scenarios {
+  expected = """
+    Cron runs on Fri 2011-12-30, local time (starting at UTC+14:00)
+
+    JOBS
+      line   runs  takes  schedule     command
+      ops:2  0     1h     30 23 * * *  backup
+
+    OVERLAPS
+      None in this range.
+
+      ops:2 is still going when the range ends. A later --to would show any overlaps after that.
+
+    CLOCK CHANGES
+      At Fri 2011-12-30 00:00 the clock jumps forward to Sat 2011-12-31 00:00 (-10:00 to +14:00).
+        ops:2  30 23 * * *  backup
+          skipped  Fri 2011-12-30 23:30  any day matches
+
+    """
+  with_machine(() => {
+    write_file("ops", "# duration: 1h\n30 23 * * * backup\n")
+    expect run_command("ops --from 2011-12-30 --zone Pacific/Apia") == reported(expected)
+  })
+}
