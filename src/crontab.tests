@@ -116,6 +116,12 @@ test "a length that's joined to \"duration\" is refused too" {
   expect problems("# duration{each("2h", "PT2H", "PT2H#12")}\n0 4 * * * b").size == 1
 }
 
+test "a joined length ends at a space or a #, and only a comment's last marks are left off it" {
+  ending = each(" usually", ":", "=~ -", "\u{a0}-\u{a0}", "- # usually")
+  expect problems("# durationPT2H{ending}\n0 4 * * * b").size == 1
+  expect problems("# durationPT2H{each(",", ": usually", "\u{a0}usually", "-\u{a0}-")}") == []
+}
+
 test "a variable that moves a job's start is refused, wherever and however it's set" {
   name = each("CRON_TZ", "RANDOM_DELAY")
   line = each("{name}=30", "\t{name} = \"30\"", "{name}=")
