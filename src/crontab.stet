@@ -1,5 +1,5 @@
 // Reads the jobs out of a crontab file.
-import unicode
+import ./duration_comments
 import ./lengths { Length }
 import ./refusal { Refusal }
 import ./schedule { Schedule }
@@ -27,8 +27,6 @@ pub data Crontab {
 const timing_variables: List<Text> = ["CRON_TZ", "RANDOM_DELAY"]
 
 const blanks = ascii_set(" \t")
-const word_ends = ascii_set(" \t;&")
-const separators = ascii_set(" \t:=-~")
 const field_characters = ascii_set("0123456789*?,-/")
 const name_characters = ascii_set_where(c => c is 'a'..='z' | 'A'..='Z' | '0'..='9' | '_')
 
@@ -48,62 +46,8 @@ fn is_job_line(untrimmed: Str) -> Bool {
   not line.is_empty() and not line.starts_with("#") and variable_name(line) is none
 }
 
-// Returns LENGTH for a comment such as `# duration: LENGTH`.
-fn noted_length(line: Str) -> Str? {
-  comment = try line.trim().strip_prefix("#")
-  (label, value) = comment.cut(':')
-  if not unicode.trim(label).equals_no_case_ascii("duration") { return none }
-  unicode.trim(try value)
-}
-
-// Whether it starts with a colon, a length or a number. A number needs no unit, since a mistake in
-// the length doesn't make the comment prose.
-fn starts_with_value(text: Str) -> Bool {
-  rest = unicode.trim(text.cut('#').0)
-  word = unicode.trim(rest.trim_chars(separators)).words().first() else ""
-  rest.starts_with(":") or word.get(0) is some('0'..='9') or lengths.parse(word) is not none
-}
-
-// Whether its first word, punctuation aside, has a digit in it.
-fn first_word_has_digit(text: Str) -> Bool {
-  (_, rest) =
-    unicode.split_prefix_where(text, c => not (unicode.is_letter(c) or unicode.is_digit(c)))
-  (word, _) = unicode.split_prefix_where(rest, c => not c.is_space())
-  word.chars.any(c => unicode.is_digit(c))
-}
-
-fn gives_duration(comment: Str) -> Bool {
-  text = unicode.trim(comment)
-  label = text.first_bytes("duration".size)
-  if not label.equals_no_case_ascii("duration") { return false }
-
-  rest = text[label.size..]
-
-  // A digit isn't enough if "duration" only begins a word, as in `# DURATION_LIMIT=30`.
-  (word_ending, _) = unicode.split_prefix_where(rest, c => unicode.is_letter(c) or c == '_')
-  starts_with_value(rest) or (word_ending.is_empty() and first_word_has_digit(rest))
-}
-
-// Whether any comment on a line plainly gives a duration, but not in the form that's read:
-// `# duration 2h`, `# duration=2h`, or `# duration: 2h` after a command.
-fn has_miswritten_duration(line: Str) -> Bool {
-  if noted_length(line) is not none { return false }
-  for index, byte in line.bytes {
-    if byte != '#' { continue }
-
-    // A # in the middle of a word, as in a URL, doesn't start a comment.
-    if line.get(index - 1) is some(before) and before != '#' and not word_ends.has(before) {
-      continue
-    }
-
-    if gives_duration(line[index + 1..]) { return true }
-  }
-
-  false
-}
-
 fn parse_duration_comment(line: Str) -> Length? {
-  lengths.parse(try noted_length(line))
+  lengths.parse(try duration_comments.length_text(line))
     else fail BadLine { message: "bad duration on the line above: {lengths.advice}" }
 }
 
@@ -151,7 +95,7 @@ pub fn parse(file_name: Str, text: Str) -> Crontab {
   for index, untrimmed in lines {
     line = untrimmed.trim()
     place = "{file_name}:{index + 1}"
-    if has_miswritten_duration(line) {
+    if duration_comments.has_miswritten(line) {
       messages.push("{place}: write \"# duration: LENGTH\" on a line of its own, above the job")
     } else if is_job_line(line) {
       line_above = if index > 0 { lines[index - 1] } else { "" }
@@ -162,7 +106,8 @@ pub fn parse(file_name: Str, text: Str) -> Crontab {
       messages.push("{place}: {name} changes when jobs start, and isn't supported")
     } else if variable_name(line) is some("TZ") {
       tz_line_numbers.push(index + 1)
-    } else if noted_length(line) is not none and not is_job_line(lines.get(index + 1) else "") {
+    } else if duration_comments.length_text(line) is not none
+        and not is_job_line(lines.get(index + 1) else "") {
       // The job that it was meant for would get the default, which could hide its overlaps.
       messages.push("{place}: this duration sets nothing: put it just above its job, or remove it")
     }
