@@ -20,6 +20,12 @@ fn columns(rows: [List<Text>], indent: Int) -> Text {
   text
 }
 
+// An indented line that may name a crontab. format_table is only used to make it safe for the
+// terminal, so that a name is spelled just as it is in the columns.
+fn safe_line(text: Str, indent: Int) -> Text {
+  " ".repeat(indent) + unicode.format_table([["{text}"]], [])
+}
+
 // A tab is common in a command, and would otherwise be shown as a damaged character.
 fn command_text(entry: Entry) -> Text { entry.command.replace("\t", " ") }
 
@@ -27,8 +33,8 @@ fn duration_text(job: Job) -> Text {
   lengths.format(job.duration) + if job.has_default_duration { " (default)" } else { "" }
 }
 
-fn jobs_section(jobs: [Job], run_counts: [Int]) -> Text {
-  if jobs.is_empty() { return "JOBS\n  None.\n" }
+fn jobs_table(jobs: [Job], run_counts: [Int]) -> Text {
+  if jobs.is_empty() { return "  None.\n" }
   var rows: List<List<Text>> = [["line", "runs", "takes", "schedule", "command"]]
   for index, job in jobs {
     if job.is_ignored { continue }
@@ -42,19 +48,22 @@ fn jobs_section(jobs: [Job], run_counts: [Int]) -> Text {
     ])
   }
 
-  var text = "JOBS\n" + columns(rows, 2)
+  columns(rows, 2)
+}
+
+fn jobs_section(jobs: [Job], crontabs: [Crontab], run_counts: [Int]) -> Text {
+  var text = "JOBS\n" + jobs_table(jobs, run_counts)
   ignored = jobs.filter(job => job.is_ignored).map(job => job.entry.place())
   if not ignored.is_empty() {
-    text.add(columns([["Ignored jobs: {ignored.size.with_commas()} ({ignored.join(", ")})"]], 2))
+    text.add(safe_line("Ignored jobs: {ignored.size.with_commas()} ({ignored.join(", ")})", 2))
+  }
+
+  // An input with no jobs may be a command that failed, so the report mustn't seem to cover it.
+  for tab in crontabs {
+    if tab.entries.is_empty() { text.add(safe_line("{tab.name} has no jobs.", 2)) }
   }
 
   text
-}
-
-// An input with no jobs may be a command that failed, so the report mustn't seem to cover it.
-fn no_jobs_notes(crontabs: [Crontab]) -> Text {
-  empty = crontabs.filter(tab => tab.entries.is_empty())
-  columns(empty.map(tab => ["{tab.name} has no jobs."]), 2)
 }
 
 fn heading(inquiry: Inquiry) -> Text {
@@ -88,11 +97,15 @@ fn reading_with_offset(reading: Reading, offset: Offset) -> Text {
 
 fn left_out(count: Int) -> Text { "... and {count.with_commas()} more (--all lists them)" }
 
+// Ends a list of `size` entries. It's empty if they were all shown.
+fn left_out_line(size: Size, limit: Size, indent: Int) -> Text {
+  if size > limit { "{" ".repeat(indent)}{left_out(size - limit)}\n" } else { "" }
+}
+
 fn disturbed_runs(inquiry: Inquiry, disturbed: Disturbed, limit: Size) -> Text {
   job = inquiry.jobs[disturbed.job]
-  listed = disturbed.readings.first_items(limit)
   var rows = List<List<Text>>()
-  for reading in listed {
+  for reading in disturbed.readings.first_items(limit) {
     reason = day_reason(job, reading)
     match inquiry.clock.find(reading) {
       :skipped(_) => rows.push(["skipped", readings.format(reading), reason])
@@ -104,10 +117,7 @@ fn disturbed_runs(inquiry: Inquiry, disturbed: Disturbed, limit: Size) -> Text {
     }
   }
 
-  var text = job_lines([job], 4) + columns(rows, 6)
-  hidden = disturbed.readings.size - listed.size
-  if hidden > 0 { text.add("      {left_out(hidden)}\n") }
-  text
+  job_lines([job], 4) + columns(rows, 6) + left_out_line(disturbed.readings.size, limit, 6)
 }
 
 fn change_part(inquiry: Inquiry, effects: ChangeEffects, limit: Size) -> Text {
@@ -172,7 +182,7 @@ fn collision_heading(inquiry: Inquiry, collision: Collision) -> Text {
     }
   }
 
-  columns([["{summary}."]], 2)
+  safe_line("{summary}.", 2)
     + if is_own { job_lines([first], 4) } else { job_lines([first, second], 4) }
 }
 
@@ -190,12 +200,12 @@ fn collision_part(inquiry: Inquiry, collision: Collision) -> Text {
 
 fn still_going_notes(jobs: [Job], is_still_going: [Bool]) -> Text {
   note = "is still going when the range ends. A later --to would show any overlaps after that."
-  var notes = List<List<Text>>()
+  var text = ""
   for index, job in jobs {
-    if is_still_going[index] { notes.push(["{job.entry.place()} {note}"]) }
+    if is_still_going[index] { text.add(safe_line("{job.entry.place()} {note}", 2)) }
   }
 
-  columns(notes, 2)
+  text
 }
 
 fn overlaps_section(inquiry: Inquiry, findings: Findings) -> Text {
@@ -241,9 +251,21 @@ fn stretch_row(entry: Entry, stretch: Stretch) -> List<Text> {
   ]
 }
 
-fn move_list(rows: [List<Text>], limit: Size) -> Text {
-  text = columns(rows.first_items(limit), 4)
-  if rows.size > limit { "{text}    {left_out(rows.size - limit)}\n" } else { text }
+fn clear_times_part(entry: Entry, clear: [Stretch], limit: Size) -> Text {
+  rows = clear.first_items(limit).map(stretch => stretch_row(entry, stretch))
+  columns(rows, 4) + left_out_line(clear.size, limit, 4)
+}
+
+fn obstacles_part(jobs: [Job], advice: Advice, limit: Size) -> Text {
+  tried = jobs[advice.move.job].entry.schedule.slot_count().with_commas()
+  var text = "    No time is clear.\n"
+  for obstacle in advice.obstacles.first_items(limit) {
+    place = jobs[obstacle.job].entry.place()
+    count = obstacle.count.with_commas()
+    text.add(safe_line("{place} is in the way at {count} of {tried} times.", 4))
+  }
+
+  text + left_out_line(advice.obstacles.size, limit, 4)
 }
 
 fn move_section(jobs: [Job], advice: Advice, limit: Size) -> Text {
@@ -251,20 +273,11 @@ fn move_section(jobs: [Job], advice: Advice, limit: Size) -> Text {
   var text = "MOVE\n" + job_lines([job], 2)
   if not advice.move.allowed.is_empty() {
     places = advice.move.allowed.map(index => jobs[index].entry.place()).join(", ")
-    text.add(columns([["It may overlap {places}."]], 2))
+    text.add(safe_line("It may overlap {places}.", 2))
   }
 
-  if not advice.stretches.is_empty() {
-    return text + move_list(advice.stretches.map(stretch => stretch_row(job.entry, stretch)), limit)
-  }
-
-  tried = job.entry.schedule.slot_count().with_commas()
-  rows: List<List<Text>> = advice.obstacles.map(obstacle => {
-    place = jobs[obstacle.job].entry.place()
-    ["{place} is in the way at {obstacle.count.with_commas()} of {tried} times."]
-  })
-
-  "{text}    No time is clear.\n{move_list(rows, limit)}"
+  if advice.stretches.is_empty() { return text + obstacles_part(jobs, advice, limit) }
+  text + clear_times_part(job.entry, advice.stretches, limit)
 }
 
 const assumptions = """
@@ -276,18 +289,21 @@ const assumptions = """
 
   """
 
-fn assumptions_section(jobs: [Job]) -> Text {
-  surprising = jobs.filter(job => day_reasons.needs_both_fields(job.entry.schedule))
-  if surprising.is_empty() { return assumptions }
-  note = "As in crontab(5), a day field that starts with * isn't restricted, so both must match in:"
-  "{assumptions}  {note}\n{job_lines(surprising, 4)}"
-}
+const star_note =
+  "As in crontab(5), a day field that starts with * isn't restricted, so both must match in:"
 
 // The usual Linux crons only hand TZ to the commands, but some others schedule by it.
-fn tz_notes(crontabs: [Crontab]) -> Text {
-  note = "sets TZ, which is taken to change what the commands see, and not when they start."
-  places = crontabs.flat_map(tab => tab.tz_line_numbers.map(number => "{tab.name}:{number}"))
-  columns(places.map(place => ["{place} {note}"]), 2)
+const tz_note = "sets TZ, which is taken to change what the commands see, and not when they start."
+
+fn assumptions_section(jobs: [Job], crontabs: [Crontab]) -> Text {
+  var text = "{assumptions}"
+  surprising = jobs.filter(job => day_reasons.needs_both_fields(job.entry.schedule))
+  if not surprising.is_empty() { text.add("  {star_note}\n{job_lines(surprising, 4)}") }
+  for tab in crontabs {
+    for number in tab.tz_line_numbers { text.add(safe_line("{tab.name}:{number} {tz_note}", 2)) }
+  }
+
+  text
 }
 
 // `answer` is the section that follows JOBS.
@@ -301,10 +317,10 @@ fn whole_report(
 ) -> Text {
   sections: List<Text> = [
     heading(inquiry),
-    jobs_section(inquiry.jobs, run_counts) + no_jobs_notes(crontabs),
+    jobs_section(inquiry.jobs, crontabs, run_counts),
     answer,
     changes_section(inquiry, changes, limit),
-    assumptions_section(inquiry.jobs) + tz_notes(crontabs),
+    assumptions_section(inquiry.jobs, crontabs),
   ]
   sections.join("\n")
 }

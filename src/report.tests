@@ -133,7 +133,7 @@ test "a crontab whose jobs are all ignored still shows up, even if another has i
     Job { entry, duration: 60, is_ignored: entry.command == "poll" }
   })
 
-  expect jobs_section(timed, timed.map(_ => 0))
-    .ends_with("  Ignored jobs: 3 (stdin:1, stdin:1, stdin:3)\n")
-  expect no_jobs_notes(crontabs).lines() == ["  blank has no jobs.", "  last has no jobs."]
+  expect jobs_section(timed, crontabs, timed.map(_ => 0)).ends_with(
+    "  Ignored jobs: 3 (stdin:1, stdin:1, stdin:3)\n  blank has no jobs.\n  last has no jobs.\n"
+  )
 }
