@@ -122,12 +122,11 @@ fn Tally.longest_first(self) -> List<Collision> {
   collisions
 }
 
-pub data Findings {
-  run_counts: List<Int>,        // How many runs of each job start in the range.
+// All that OVERLAPS shows.
+pub data OverlapSummary {
   collisions: List<Collision>,  // Those with the longest overlaps come first.
   ignored_count: Int,           // How many overlaps have an ignored job, and so aren't in those.
   is_still_going: List<Bool>,   // For each job, whether it outlasts the range and isn't ignored.
-  changes: List<ChangeEffects>,
   all_runs: ProofOnly<List<Run>>,
 }
 
@@ -199,7 +198,7 @@ fn change_effects(inquiry: Inquiry) -> List<ChangeEffects> {
   inquiry.changes().map(change => effects_of(inquiry, change))
 }
 
-// The same counts as `gather` gives, without the cost of pairing up the runs.
+// The same counts as `sweep_runs` gives, without the cost of pairing up the runs.
 fn count_runs(inquiry: Inquiry) -> List<Int> {
   range = inquiry.span()
   inquiry.jobs.map(job => runs.starts_in(inquiry.clock, job.entry.schedule, range).size)
@@ -226,28 +225,37 @@ fn is_going_at_end(inquiry: Inquiry, job: Job) -> Bool {
   not starts.is_empty()
 }
 
-pub fn gather(inquiry: Inquiry, limit: Size) -> Findings {
+data Swept { run_counts: List<Int>, summary: OverlapSummary }
+
+// Returns each job's count of runs, and their overlaps, from one pass over the runs.
+fn sweep_runs(inquiry: Inquiry, limit: Size) -> Swept {
   spec range = inquiry.span()
 
   // The findings are about every run that's going in the range, each once, and no others.
-  claim is_in_order(result.all_runs)
-  claim every run: Run { result.all_runs.has(run) == is_wanted(inquiry, range, run) }
+  claim is_in_order(result.summary.all_runs)
+  claim every run: Run {
+    result.summary.all_runs.has(run) == is_wanted(inquiry, range, run)
+  }
 
-  claim counts_starts(result.run_counts, result.all_runs, range)
+  claim counts_starts(result.run_counts, result.summary.all_runs, range)
   claim result.run_counts.size == inquiry.jobs.size
-  claim summarizes_all(result.collisions, overlapping(result.all_runs), inquiry.jobs)
-  claim result.collisions.sorted((a, b) => a.longest > b.longest)
-  claim has_every_change(result.changes, inquiry)
-  claim result.ignored_count
-    == overlapping(result.all_runs).count(pair => has_ignored_job(inquiry.jobs, pair))
+  claim summarizes_all(
+    result.summary.collisions,
+    overlapping(result.summary.all_runs),
+    inquiry.jobs,
+  )
+  claim result.summary.collisions.sorted((a, b) => a.longest > b.longest)
+  claim result.summary.ignored_count
+    == overlapping(result.summary.all_runs).count(pair => has_ignored_job(inquiry.jobs, pair))
 
   // Whichever jobs are ignored, no overlap is lost or counted twice.
-  claim result.collisions.sum(collision => total(collision)) + result.ignored_count
-    == overlapping(result.all_runs).size
+  claim result.summary.collisions.sum(collision => total(collision)) + result.summary.ignored_count
+    == overlapping(result.summary.all_runs).size
 
-  claim result.is_still_going.size == inquiry.jobs.size
+  claim result.summary.is_still_going.size == inquiry.jobs.size
   claim every index, job in inquiry.jobs {
-    result.is_still_going[index] == (not job.is_ignored and runs_past(inquiry, job, range.end))
+    result.summary.is_still_going[index]
+      == (not job.is_ignored and runs_past(inquiry, job, range.end))
   }
 
   var expansion = Expansion(inquiry), sweep = Sweep(inquiry.jobs), tally = Tally()
@@ -275,25 +283,44 @@ pub fn gather(inquiry: Inquiry, limit: Size) -> Findings {
 
   collisions = tally.longest_first()
   proof ignoring_keeps_summaries(collisions, overlapping(sweep.seen), inquiry.jobs)
-  Findings {
-    run_counts,
+  summary = OverlapSummary {
     collisions,
     ignored_count: sweep.ignored_count,
     is_still_going: inquiry.jobs.map(job => not job.is_ignored and is_going_at_end(inquiry, job)),
-    changes: change_effects(inquiry),
     all_runs: proof_only(sweep.seen),
   }
+
+  Swept { run_counts, summary }
 }
 
-// The counts and the changes are for the crontabs as they are, before the move.
-pub data MoveFindings { run_counts: List<Int>, advice: Advice, changes: List<ChangeEffects> }
+pub type Answer = overlaps(OverlapSummary) | move(Advice)
 
-pub fn gather_for_move(inquiry: Inquiry, move: Move) -> MoveFindings {
+// With a move, the counts and the changes are still for the crontabs as they are.
+pub data Findings {
+  run_counts: List<Int>,  // How many runs of each job start in the range.
+  answer: Answer,
+  changes: List<ChangeEffects>,
+}
+
+pub fn gather(inquiry: Inquiry, limit: Size, move: Move? = none) -> Findings {
   claim has_every_change(result.changes, inquiry)
 
-  MoveFindings {
-    run_counts: count_runs(inquiry),
-    advice: moves.advise(inquiry, move),
-    changes: change_effects(inquiry),
+  // So the claims of `advise` or of `sweep_runs` hold of the findings.
+  claim if move is some(chosen) {
+    identical(result.answer, :move(moves.advise(inquiry, chosen)))
   }
+
+  claim if move is none {
+    identical(result.answer, :overlaps(sweep_runs(inquiry, limit).summary))
+      and result.run_counts == sweep_runs(inquiry, limit).run_counts
+  }
+
+  changes = change_effects(inquiry)
+  if move is some(chosen) {
+    advice = moves.advise(inquiry, chosen)
+    return Findings { run_counts: count_runs(inquiry), answer: :move(advice), changes }
+  }
+
+  Swept { run_counts, summary } = sweep_runs(inquiry, limit)
+  Findings { run_counts, answer: :overlaps(summary), changes }
 }

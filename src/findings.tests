@@ -18,6 +18,11 @@ fn inquiry_of(world: World) -> Inquiry {
   }
 }
 
+fn Findings.summary(self) -> OverlapSummary {
+  :overlaps(summary) = @answer else panic("no move was asked for")
+  summary
+}
+
 // These convert the program's times to the model's.
 const origin = 1_772_150_400
 
@@ -32,7 +37,7 @@ fn model_run(world: World, run: Run) -> ModelRun {
 test "the overlaps, their causes and the counts of runs are the model's" (world: World) {
   found = gather(inquiry_of(world), Size.largest())
   var listed = List<ModelOverlap>()
-  for collision in found.collisions {
+  for collision in found.summary().collisions {
     for overlap in collision.listed {
       (a, b) = (overlap.earlier, overlap.later)
       expect collision.first_job == min(a.job, b.job) and collision.second_job == max(a.job, b.job)
@@ -76,8 +81,8 @@ test "the skipped and repeated runs are the model's" (world: World) {
 }
 
 test "a summary agrees with the full list" (world: World) {
-  full = gather(inquiry_of(world), Size.largest()).collisions
-  brief = gather(inquiry_of(world), 1).collisions
+  full = gather(inquiry_of(world), Size.largest()).summary().collisions
+  brief = gather(inquiry_of(world), 1).summary().collisions
   expect brief.size == full.size
   for index, collision in brief {
     whole = full[index].listed
@@ -99,9 +104,9 @@ test "ignoring jobs turns their pairs into one count, and changes nothing else" 
   for index, is_picked in ignores { asked.jobs[index].is_ignored = is_picked }
 
   found = gather(asked, limit)
-  expect found.collisions
-    == whole.collisions.filter(pair => not ignores[pair.first_job] and not ignores[pair.second_job])
-  expect found.collisions.sum(pair => pair.count()) + found.ignored_count
+  expect found.summary().collisions == whole.summary().collisions
+    .filter(pair => not ignores[pair.first_job] and not ignores[pair.second_job])
+  expect found.summary().collisions.sum(pair => pair.count()) + found.summary().ignored_count
     == world.watch().overlaps.size
   expect found.run_counts == whole.run_counts and found.changes == whole.changes
 }

@@ -111,11 +111,7 @@ fn read_inquiry(options: Options) -> (Inquiry, List<Crontab>, Move?) {
 fn explain(options: Options) -> Text {
   (asked, crontabs, move) = read_inquiry(options)
   limit = if options.all { Size.largest() } else { options.limit }
-  match move {
-    some(chosen) =>
-      report.write_move(asked, crontabs, findings.gather_for_move(asked, chosen), limit)
-    none => report.write(asked, crontabs, findings.gather(asked, limit), limit)
-  }
+  report.write(asked, crontabs, findings.gather(asked, limit, move), limit)
 }
 
 fn main() -> u8 {

@@ -3,7 +3,7 @@ import unicode
 import ./clock { Change, Clock, Instant, Offset, Reading }
 import ./crontab { Crontab, Entry }
 import ./day_reasons
-import ./findings { ChangeEffects, Collision, Disturbed, Findings, MoveFindings }
+import ./findings { ChangeEffects, Collision, Disturbed, Findings, OverlapSummary }
 import ./inquiry { Inquiry }
 import ./jobs { Job }
 import ./lengths
@@ -208,15 +208,15 @@ fn still_going_notes(jobs: [Job], is_still_going: [Bool]) -> Text {
   text
 }
 
-fn overlaps_section(inquiry: Inquiry, findings: Findings) -> Text {
-  var parts = findings.collisions.map(collision => collision_part(inquiry, collision))
-  if findings.ignored_count > 0 {
-    parts.push("  Overlaps with ignored jobs: {findings.ignored_count.with_commas()}\n")
+fn overlaps_section(inquiry: Inquiry, summary: OverlapSummary) -> Text {
+  var parts = summary.collisions.map(collision => collision_part(inquiry, collision))
+  if summary.ignored_count > 0 {
+    parts.push("  Overlaps with ignored jobs: {summary.ignored_count.with_commas()}\n")
   }
 
   if parts.is_empty() { parts.push("  None in this range.\n") }
-  if findings.is_still_going.has(true) {
-    parts.push(still_going_notes(inquiry.jobs, findings.is_still_going))
+  if summary.is_still_going.has(true) {
+    parts.push(still_going_notes(inquiry.jobs, summary.is_still_going))
   }
 
   "OVERLAPS\n" + parts.join("\n")
@@ -306,38 +306,17 @@ fn assumptions_section(jobs: [Job], crontabs: [Crontab]) -> Text {
   text
 }
 
-// `answer` is the section that follows JOBS.
-fn whole_report(
-  inquiry: Inquiry,
-  crontabs: [Crontab],
-  run_counts: [Int],
-  take answer: Text,
-  changes: [ChangeEffects],
-  limit: Size,
-) -> Text {
+// `limit` is the most entries that any list of recurring events shows.
+pub fn write(inquiry: Inquiry, crontabs: [Crontab], findings: Findings, limit: Size) -> Text {
   sections: List<Text> = [
     heading(inquiry),
-    jobs_section(inquiry.jobs, crontabs, run_counts),
-    answer,
-    changes_section(inquiry, changes, limit),
+    jobs_section(inquiry.jobs, crontabs, findings.run_counts),
+    match findings.answer {
+      :overlaps(summary) => overlaps_section(inquiry, summary)
+      :move(advice) => move_section(inquiry.jobs, advice, limit)
+    },
+    changes_section(inquiry, findings.changes, limit),
     assumptions_section(inquiry.jobs, crontabs),
   ]
   sections.join("\n")
-}
-
-// `limit` is the most entries that any list of recurring events shows.
-pub fn write(inquiry: Inquiry, crontabs: [Crontab], findings: Findings, limit: Size) -> Text {
-  answer = overlaps_section(inquiry, findings)
-  whole_report(inquiry, crontabs, findings.run_counts, answer, findings.changes, limit)
-}
-
-// The same report, with MOVE in place of OVERLAPS.
-pub fn write_move(
-  inquiry: Inquiry,
-  crontabs: [Crontab],
-  findings: MoveFindings,
-  limit: Size,
-) -> Text {
-  answer = move_section(inquiry.jobs, findings.advice, limit)
-  whole_report(inquiry, crontabs, findings.run_counts, answer, findings.changes, limit)
 }
