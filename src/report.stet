@@ -1,4 +1,4 @@
-// Words the report.
+// Words the report. The sections are here in the order in which they're printed.
 import unicode
 import ./clock { Change, Clock, Instant, Offset, Reading }
 import ./crontab { Crontab, Entry }
@@ -13,6 +13,23 @@ import ./readings
 import ./runs { Run }
 import ./stretches { Stretch }
 
+// `limit` is the most entries that any list of recurring events shows.
+pub fn write(inquiry: Inquiry, crontabs: [Crontab], findings: Findings, limit: Size) -> Text {
+  sections: List<Text> = [
+    heading(inquiry),
+    jobs_section(inquiry.jobs, crontabs, findings.run_counts),
+    match findings.answer {
+      :overlaps(summary) => overlaps_section(inquiry, summary)
+      :move(advice) => move_section(inquiry.jobs, advice, limit)
+    },
+    changes_section(inquiry, findings.changes, limit),
+    assumptions_section(inquiry.jobs, crontabs),
+  ]
+  sections.join("\n")
+}
+
+// ---- What the sections share ----
+
 // Lines up the rows, and indents them. Text from a crontab can't send controls to the terminal.
 fn columns(rows: [List<Text>], indent: Int) -> Text {
   var text = ""
@@ -26,8 +43,39 @@ fn safe_line(text: Str, indent: Int) -> Text {
   " ".repeat(indent) + unicode.format_table([["{text}"]], [])
 }
 
+fn left_out(count: Int) -> Text { "... and {count.with_commas()} more (--all lists them)" }
+
+// Ends a list of `size` entries. It's empty if they were all shown.
+fn left_out_line(size: Size, limit: Size, indent: Int) -> Text {
+  if size > limit { "{" ".repeat(indent)}{left_out(size - limit)}\n" } else { "" }
+}
+
 // A tab is common in a command, and would otherwise be shown as a damaged character.
 fn command_text(entry: Entry) -> Text { entry.command.replace("\t", " ") }
+
+fn job_lines(jobs: [Job], indent: Int) -> Text {
+  columns(jobs.map(job => [job.entry.place(), job.entry.fields, command_text(job.entry)]), indent)
+}
+
+fn day_reason(job: Job, reading: Reading) -> Text {
+  day_reasons.explain(job.entry.schedule, readings.date_of(reading))
+}
+
+fn reading_with_offset(reading: Reading, offset: Offset) -> Text {
+  "{readings.format(reading)} {readings.format_offset(offset)}"
+}
+
+// ---- The first line ----
+
+fn heading(inquiry: Inquiry) -> Text {
+  first = readings.format_date(inquiry.first_date)
+  last = readings.format_date(inquiry.last_date)
+  dates = if first == last { "on {first}" } else { "from {first} through {last}" }
+  offset = readings.format_offset(inquiry.clock.offset_at(inquiry.span().start))
+  "Cron runs {dates}, local time (starting at UTC{offset})\n"
+}
+
+// ---- JOBS ----
 
 fn duration_text(job: Job) -> Text {
   lengths.format(job.duration) + if job.has_default_duration { " (default)" } else { "" }
@@ -66,71 +114,7 @@ fn jobs_section(jobs: [Job], crontabs: [Crontab], run_counts: [Int]) -> Text {
   text
 }
 
-fn heading(inquiry: Inquiry) -> Text {
-  first = readings.format_date(inquiry.first_date)
-  last = readings.format_date(inquiry.last_date)
-  dates = if first == last { "on {first}" } else { "from {first} through {last}" }
-  offset = readings.format_offset(inquiry.clock.offset_at(inquiry.span().start))
-  "Cron runs {dates}, local time (starting at UTC{offset})\n"
-}
-
-fn change_heading(change: Change) -> Text {
-  old_reading = change.at + change.before
-  new_reading = change.at + change.after
-  verb = if new_reading > old_reading { "jumps forward" } else { "goes back" }
-  offsets = "{readings.format_offset(change.before)} to {readings.format_offset(change.after)}"
-  target = readings.format_beside(new_reading, old_reading)
-  "  At {readings.format(old_reading)} the clock {verb} to {target} ({offsets}).\n"
-}
-
-fn job_lines(jobs: [Job], indent: Int) -> Text {
-  columns(jobs.map(job => [job.entry.place(), job.entry.fields, command_text(job.entry)]), indent)
-}
-
-fn day_reason(job: Job, reading: Reading) -> Text {
-  day_reasons.explain(job.entry.schedule, readings.date_of(reading))
-}
-
-fn reading_with_offset(reading: Reading, offset: Offset) -> Text {
-  "{readings.format(reading)} {readings.format_offset(offset)}"
-}
-
-fn left_out(count: Int) -> Text { "... and {count.with_commas()} more (--all lists them)" }
-
-// Ends a list of `size` entries. It's empty if they were all shown.
-fn left_out_line(size: Size, limit: Size, indent: Int) -> Text {
-  if size > limit { "{" ".repeat(indent)}{left_out(size - limit)}\n" } else { "" }
-}
-
-fn disturbed_runs(inquiry: Inquiry, disturbed: Disturbed, limit: Size) -> Text {
-  job = inquiry.jobs[disturbed.job]
-  var rows = List<List<Text>>()
-  for reading in disturbed.readings.first_items(limit) {
-    reason = day_reason(job, reading)
-    match inquiry.clock.find(reading) {
-      :skipped(_) => rows.push(["skipped", readings.format(reading), reason])
-      :twice(first, second) => {
-        rows.push(["repeated, 1st run", reading_with_offset(reading, reading - first), reason])
-        rows.push(["repeated, 2nd run", reading_with_offset(reading, reading - second), reason])
-      }
-      :once(_) => panic("a change skips or repeats each reading from its low to its high")
-    }
-  }
-
-  job_lines([job], 4) + columns(rows, 6) + left_out_line(disturbed.readings.size, limit, 6)
-}
-
-fn change_part(inquiry: Inquiry, effects: ChangeEffects, limit: Size) -> Text {
-  var text = change_heading(effects.change)
-  if effects.disturbed.is_empty() { text.add("    No run in this range is due in that time.\n") }
-  for disturbed in effects.disturbed { text.add(disturbed_runs(inquiry, disturbed, limit)) }
-  text
-}
-
-fn changes_section(inquiry: Inquiry, changes: [ChangeEffects], limit: Size) -> Text {
-  parts = changes.map(effects => change_part(inquiry, effects, limit))
-  "CLOCK CHANGES\n" + if parts.is_empty() { "  None in this range.\n" } else { parts.join("\n") }
-}
+// ---- OVERLAPS ----
 
 fn instant_text(clock: Clock, instant: Instant) -> Text {
   offset = clock.offset_at(instant)
@@ -222,6 +206,8 @@ fn overlaps_section(inquiry: Inquiry, summary: OverlapSummary) -> Text {
   "OVERLAPS\n" + parts.join("\n")
 }
 
+// ---- MOVE, in place of OVERLAPS ----
+
 fn slot_text(entry: Entry, slot: Int) -> Text {
   if entry.schedule.can_move_hour() {
     readings.format_time(slot * 60)
@@ -280,6 +266,49 @@ fn move_section(jobs: [Job], advice: Advice, limit: Size) -> Text {
   text + clear_times_part(job.entry, advice.stretches, limit)
 }
 
+// ---- CLOCK CHANGES ----
+
+fn change_heading(change: Change) -> Text {
+  old_reading = change.at + change.before
+  new_reading = change.at + change.after
+  verb = if new_reading > old_reading { "jumps forward" } else { "goes back" }
+  offsets = "{readings.format_offset(change.before)} to {readings.format_offset(change.after)}"
+  target = readings.format_beside(new_reading, old_reading)
+  "  At {readings.format(old_reading)} the clock {verb} to {target} ({offsets}).\n"
+}
+
+fn disturbed_runs(inquiry: Inquiry, disturbed: Disturbed, limit: Size) -> Text {
+  job = inquiry.jobs[disturbed.job]
+  var rows = List<List<Text>>()
+  for reading in disturbed.readings.first_items(limit) {
+    reason = day_reason(job, reading)
+    match inquiry.clock.find(reading) {
+      :skipped(_) => rows.push(["skipped", readings.format(reading), reason])
+      :twice(first, second) => {
+        rows.push(["repeated, 1st run", reading_with_offset(reading, reading - first), reason])
+        rows.push(["repeated, 2nd run", reading_with_offset(reading, reading - second), reason])
+      }
+      :once(_) => panic("a change skips or repeats each reading from its low to its high")
+    }
+  }
+
+  job_lines([job], 4) + columns(rows, 6) + left_out_line(disturbed.readings.size, limit, 6)
+}
+
+fn change_part(inquiry: Inquiry, effects: ChangeEffects, limit: Size) -> Text {
+  var text = change_heading(effects.change)
+  if effects.disturbed.is_empty() { text.add("    No run in this range is due in that time.\n") }
+  for disturbed in effects.disturbed { text.add(disturbed_runs(inquiry, disturbed, limit)) }
+  text
+}
+
+fn changes_section(inquiry: Inquiry, changes: [ChangeEffects], limit: Size) -> Text {
+  parts = changes.map(effects => change_part(inquiry, effects, limit))
+  "CLOCK CHANGES\n" + if parts.is_empty() { "  None in this range.\n" } else { parts.join("\n") }
+}
+
+// ---- ASSUMPTIONS ----
+
 const assumptions = """
   ASSUMPTIONS
     Real schedulers vary around clock changes. This report assumes one that follows the clock:
@@ -304,19 +333,4 @@ fn assumptions_section(jobs: [Job], crontabs: [Crontab]) -> Text {
   }
 
   text
-}
-
-// `limit` is the most entries that any list of recurring events shows.
-pub fn write(inquiry: Inquiry, crontabs: [Crontab], findings: Findings, limit: Size) -> Text {
-  sections: List<Text> = [
-    heading(inquiry),
-    jobs_section(inquiry.jobs, crontabs, findings.run_counts),
-    match findings.answer {
-      :overlaps(summary) => overlaps_section(inquiry, summary)
-      :move(advice) => move_section(inquiry.jobs, advice, limit)
-    },
-    changes_section(inquiry, findings.changes, limit),
-    assumptions_section(inquiry.jobs, crontabs),
-  ]
-  sections.join("\n")
 }
