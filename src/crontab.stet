@@ -14,13 +14,16 @@ pub data Entry {
   noted_duration: Length?,
 }
 
-pub fn Entry.place(self) -> Text { "{@file_name}:{@line_number}" }
+// A line's FILE:LINE, by which the report and the refusals name it.
+fn place_of(file_name: Str, line_number: Int) -> Text { "{file_name}:{line_number}" }
+
+pub fn Entry.place(self) -> Text { place_of(@file_name, @line_number) }
 
 // One input. `name` is what comes before the colon in its entries' places.
 pub data Crontab {
   name: Text,
   entries: List<Entry>,
-  tz_line_numbers: List<Int>,  // The lines that set TZ.
+  tz_places: List<Text>,  // The lines that set TZ.
 }
 
 // These variables move a job's start, so a report that passed over them would be wrong.
@@ -90,11 +93,11 @@ fn parse_entry(file_name: Str, line_number: Int, line: Str, line_above: Str) -> 
 }
 
 pub fn parse(file_name: Str, text: Str) -> Crontab {
-  var entries = List<Entry>(), tz_line_numbers = List<Int>(), messages = List<Text>()
+  var entries = List<Entry>(), tz_places = List<Text>(), messages = List<Text>()
   lines = text.lines()
   for index, untrimmed in lines {
     line = untrimmed.trim()
-    place = "{file_name}:{index + 1}"
+    place = place_of(file_name, index + 1)
     if duration_comments.has_miswritten(line) {
       messages.push("{place}: write \"# duration: LENGTH\" on a line of its own, above the job")
     } else if is_job_line(line) {
@@ -105,7 +108,7 @@ pub fn parse(file_name: Str, text: Str) -> Crontab {
     } else if variable_name(line) is some(name) and timing_variables.has(name) {
       messages.push("{place}: {name} changes when jobs start, and isn't supported")
     } else if variable_name(line) is some("TZ") {
-      tz_line_numbers.push(index + 1)
+      tz_places.push(place)
     } else if duration_comments.length_text(line) is not none
         and not is_job_line(lines.get(index + 1) else "") {
       // The job that it was meant for would get the default, which could hide its overlaps.
@@ -114,5 +117,5 @@ pub fn parse(file_name: Str, text: Str) -> Crontab {
   }
 
   if not messages.is_empty() { fail Refusal { messages } }
-  Crontab { name: file_name, entries, tz_line_numbers }
+  Crontab { name: file_name, entries, tz_places }
 }

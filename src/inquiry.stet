@@ -10,7 +10,7 @@ pub data Inquiry { jobs: List<Job>, clock: Clock, first_date: Date, last_date: D
 pub fn Inquiry.first_reading(self) -> Reading { readings.midnight(@first_date) }
 
 // The first reading after the range.
-pub fn Inquiry.end_reading(self) -> Reading { readings.midnight(@last_date) + day_seconds }
+pub fn Inquiry.end_reading(self) -> Reading { readings.end_of(@last_date) }
 
 // The number of the date that the clock shows.
 spec fn day_at(clock: Clock, instant: Instant) -> Int {
@@ -57,7 +57,7 @@ pub fn reach(timed: [Job], first_date: Date, last_date: Date, moved_duration: Si
   // An offset is less than a day, so the two showings of a reading are less than two days apart.
   margin = jobs.longest_duration(timed) + 3 * day_seconds
   start = readings.midnight(first_date) - margin - moved_duration
-  end = readings.midnight(last_date) + day_seconds + margin
+  end = readings.end_of(last_date) + margin
   fits = readings.midnight(Date { year: 0, month: 1, day: 2 }) <= start
     and end <= readings.midnight(Date { year: 9999, month: 12, day: 31 })
   if fits { Span { start, end } } else { none }

@@ -1,6 +1,5 @@
 // Reads which job is to be moved, and which jobs it may overlap.
 import time { Date }
-import ./clock { day_seconds }
 import ./crontab { Crontab }
 import ./jobs
 import ./moves { Move }
@@ -21,7 +20,7 @@ fn moved_job(crontabs: [Crontab], text: Str, first_date: Date, last_date: Date) 
     fail Refusal("--move {text}: {entry.place()} names several minutes, so it can't be moved")
   }
 
-  until = readings.midnight(last_date) + day_seconds
+  until = readings.end_of(last_date)
   if runs.due_readings(entry.schedule, readings.midnight(first_date), until).is_empty() {
     fail Refusal("--move {text}: {entry.place()} isn't due on any of these dates")
   }

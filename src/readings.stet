@@ -4,6 +4,9 @@ import ./clock { Offset, Reading, day_seconds }
 
 pub fn midnight(date: Date) -> Reading { date.day_number() * day_seconds }
 
+// The first reading after the date.
+pub fn end_of(date: Date) -> Reading { midnight(date) + day_seconds }
+
 pub fn date_of(reading: Reading) -> Date { Date.from_day_number(reading.floor_div(day_seconds)) }
 
 // Reads 2026-03-29T02:00.

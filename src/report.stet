@@ -329,7 +329,7 @@ fn assumptions_section(jobs: [Job], crontabs: [Crontab]) -> Text {
   surprising = jobs.filter(job => day_reasons.needs_both_fields(job.entry.schedule))
   if not surprising.is_empty() { text.add("  {star_note}\n{job_lines(surprising, 4)}") }
   for tab in crontabs {
-    for number in tab.tz_line_numbers { text.add(safe_line("{tab.name}:{number} {tz_note}", 2)) }
+    for place in tab.tz_places { text.add(safe_line("{place} {tz_note}", 2)) }
   }
 
   text
