@@ -2,16 +2,14 @@
 import ./crontab { Crontab }
 import ./jobs { Job }
 import ./refusal { Refusal }
+import ./selectors
 
-// Marks each job that any of the texts picks. `timed` is the crontabs' jobs, in order.
-pub fn mark(edit timed: List<Job>, crontabs: [Crontab], ignore_texts: [Text], has_move: Bool) {
+// Marks each job that any of the texts picks.
+pub fn mark(edit timed: List<Job>, crontabs: [Crontab], ignore_texts: [Text]) {
   if ignore_texts.is_empty() { return }
-  if has_move {
-    fail Refusal("--ignore can't be combined with --move: use --allow instead")
-  }
-
-  for text in ignore_texts {
-    for index in jobs.pick("--ignore", text, crontabs) { timed[index].is_ignored = true }
+  ignores = selectors.parse_each("--ignore", ignore_texts, crontabs)
+  for edit job in timed {
+    job.is_ignored = ignores.any(selector => selector.picks(job.entry))
   }
 
   if timed.all(job => job.is_ignored) {

@@ -7,15 +7,15 @@ const sample = """
   """
 
 // The places of the jobs that end up ignored.
-fn ignored(ignore_texts: List<Text>, has_move: Bool = false) -> List<Text> {
+fn ignored(ignore_texts: List<Text>) -> List<Text> {
   crontabs = [crontab.parse("a/tab", sample), crontab.parse("b/tab", "0 0 31 2 * never")]
   var timed = jobs.with_durations(crontabs, [], "1m")
-  mark(edit timed, crontabs, ignore_texts, has_move)
+  mark(edit timed, crontabs, ignore_texts)
   timed.filter(job => job.is_ignored).map(job => job.entry.place())
 }
 
-fn problem(ignore_texts: List<Text>, has_move: Bool = false) -> Text {
-  _ = ignored(ignore_texts, has_move) catch refusal { return refusal.messages.join("\n") }
+fn problem(ignore_texts: List<Text>) -> Text {
+  _ = ignored(ignore_texts) catch refusal { return refusal.messages.join("\n") }
   ""
 }
 
@@ -24,10 +24,10 @@ test "jobs are picked by their lines or their commands, any number of times" {
   expect ignored(["never", "poll", "a/tab:2", "poll"]) == ["a/tab:1", "a/tab:2", "b/tab:1"]
 }
 
-test "without --ignore nothing is ignored or refused, even with a move or no jobs" {
-  expect ignored([], each(false, true)).is_empty()
+test "without --ignore nothing is ignored or refused, even with no jobs" {
+  expect ignored([]).is_empty()
   var no_jobs = List<Job>()
-  mark(edit no_jobs, [], [], false)
+  mark(edit no_jobs, [], [])
   expect no_jobs.is_empty()
 }
 
@@ -45,9 +45,4 @@ test "a job has to be left, though it needn't ever be due" {
   expect problem(["poll", "backup", "never"])
     == "--ignore: every job is picked, so no job would be left"
   expect ignored(["poll", "backup", "poll"]).size == 3
-}
-
-test "--ignore can't come with --move" {
-  expect problem(["poll"], has_move: true)
-    == "--ignore can't be combined with --move: use --allow instead"
 }

@@ -34,14 +34,6 @@ test "an address is part of a command, unless its host is the name of a crontab"
   expect with_durations(crontabs, ["db:5432=1h"], "1m").map(job => job.duration / 60) == [60, 1]
 }
 
-test "after a crontab's name, any number is a line, and anything else is part of a command" {
-  huge = "tab:99999999999999999999"
-  crontabs = [crontab.parse("tab", "0 0 * * * sync {huge} tab:2/srv\n0 0 * * * other")]
-  expect pick("--ignore", each("tab:", "tab:2/srv"), crontabs) == [0]
-  expect pick("--ignore", "tab:02", crontabs) == [1]
-  expect pick("--ignore", huge, crontabs) fails Refusal { .. }
-}
-
 test "no duration is guessed" {
   expect problems(["backup=1h"], none) == [
     "etc/tab:4: no duration: give --duration etc/tab:4=LENGTH or --default-duration, or put \"# duration: LENGTH\" on the line above",

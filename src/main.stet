@@ -98,8 +98,13 @@ fn read_inquiry(options: Options) -> (Inquiry, List<Crontab>, Move?) {
   if last_date.is_before(options.from) { fail Refusal("--to is before --from") }
   crontabs = read_crontabs(options.files)
   var timed = jobs.with_durations(crontabs, options.durations, options.default_duration)
-  ignore_options.mark(edit timed, crontabs, options.ignores, has_move: not options.moves.is_empty())
-  move = move_options.choose(crontabs, options.moves, options.allows, options.from, last_date)
+  if not options.ignores.is_empty() and not options.moves.is_empty() {
+    fail Refusal("--ignore can't be combined with --move: use --allow instead")
+  }
+
+  ignore_options.mark(edit timed, crontabs, options.ignores)
+  move =
+    move_options.choose(timed, crontabs, options.moves, options.allows, options.from, last_date)
   moved_duration = if move is some(chosen) { timed[chosen.job].duration } else { 0 }
   reach = inquiry.reach(timed, options.from, last_date, moved_duration)
     else fail Refusal("the dates, with the longest duration, reach the ends of the years 0 to 9999")

@@ -1,21 +1,37 @@
 // Reads which job is to be moved, and which jobs it may overlap.
 import time { Date }
 import ./crontab { Crontab }
-import ./jobs
+import ./jobs { Job }
 import ./moves { Move }
 import ./readings
 import ./refusal { Refusal }
 import ./runs
+import ./selectors { Selector }
 
-fn moved_job(crontabs: [Crontab], text: Str, first_date: Date, last_date: Date) -> Size {
-  entries = crontabs.flat_map(tab => tab.entries)
-  picked = jobs.pick("--move", text, crontabs)
+// The positions in `timed` of the jobs that any of them picks, in order.
+fn positions(timed: [Job], chosen: [Selector]) -> List<Size> {
+  var picked = List<Size>()
+  for index, job in timed {
+    if chosen.any(selector => selector.picks(job.entry)) { picked.push(index) }
+  }
+
+  picked
+}
+
+fn moved_job(
+  timed: [Job],
+  crontabs: [Crontab],
+  text: Text,
+  first_date: Date,
+  last_date: Date,
+) -> Size {
+  picked = positions(timed, selectors.parse_each("--move", [text], crontabs))
   if picked.size > 1 {
-    places = picked.map(index => entries[index].place()).join(", ")
+    places = picked.map(index => timed[index].entry.place()).join(", ")
     fail Refusal("--move {text}: this picks several jobs ({places}): give one job's FILE:LINE")
   }
 
-  entry = entries[picked[0]]
+  entry = timed[picked[0]].entry
   if entry.schedule.minutes.values.size > 1 {
     fail Refusal("--move {text}: {entry.place()} names several minutes, so it can't be moved")
   }
@@ -30,6 +46,7 @@ fn moved_job(crontabs: [Crontab], text: Str, first_date: Date, last_date: Date) 
 
 // It's none if no move was asked for.
 pub fn choose(
+  timed: [Job],
   crontabs: [Crontab],
   move_texts: [Text],
   allow_texts: [Text],
@@ -45,8 +62,6 @@ pub fn choose(
     return none
   }
 
-  job = moved_job(crontabs, move_texts[0], first_date, last_date)
-  var allowed = allow_texts.flat_map(text => jobs.pick("--allow", text, crontabs)).sorted()
-  allowed.dedup()
-  Move { job, allowed }
+  job = moved_job(timed, crontabs, move_texts[0], first_date, last_date)
+  Move { job, allowed: positions(timed, selectors.parse_each("--allow", allow_texts, crontabs)) }
 }

@@ -11,7 +11,8 @@ const sample = """
 fn chosen(move_texts: List<Text>, allow_texts: List<Text> = [], text: Str = sample) -> Move? {
   crontabs = [crontab.parse("a/tab", text), crontab.parse("b/tab", "0 0 * * * sync")]
   saturday = Date { year: 2026, month: 1, day: 3 }
-  choose(crontabs, move_texts, allow_texts, saturday, Date { ..saturday, day: 4 })
+  timed = jobs.with_durations(crontabs, [], "1m")
+  choose(timed, crontabs, move_texts, allow_texts, saturday, Date { ..saturday, day: 4 })
 }
 
 fn problem(move_texts: List<Text>, allow_texts: List<Text> = []) -> Text {
