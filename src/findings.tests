@@ -2,7 +2,7 @@
 import time { Date }
 import ./clock_options
 import ./crontab
-import ./jobs
+import ./duration_options
 import ./model { ModelOverlap, ModelRun, World, ticks }
 
 fn date_of(minute: Int) -> Date {
@@ -11,7 +11,7 @@ fn date_of(minute: Int) -> Date {
 
 fn inquiry_of(world: World) -> Inquiry {
   Inquiry {
-    jobs: jobs.with_durations([crontab.parse("tab", world.crontab())], [], none),
+    jobs: duration_options.timed_jobs([crontab.parse("tab", world.crontab())], [], none),
     clock: clock_options.from_changes(model.offset_text(world.clock.offset), world.change_texts()),
     first_date: date_of(world.first_minute()),
     last_date: date_of(world.last_minute()),

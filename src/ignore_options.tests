@@ -1,4 +1,5 @@
 import ./crontab
+import ./duration_options
 
 const sample = """
   * * * * * poll-mail
@@ -9,7 +10,7 @@ const sample = """
 // The places of the jobs that end up ignored.
 fn ignored(ignore_texts: List<Text>) -> List<Text> {
   crontabs = [crontab.parse("a/tab", sample), crontab.parse("b/tab", "0 0 31 2 * never")]
-  var timed = jobs.with_durations(crontabs, [], "1m")
+  var timed = duration_options.timed_jobs(crontabs, [], "1m")
   mark(edit timed, crontabs, ignore_texts)
   timed.filter(job => job.is_ignored).map(job => job.entry.place())
 }

@@ -1,6 +1,7 @@
 import tzdata
 import ./clock_options
 import ./crontab
+import ./duration_options
 import ./findings
 import ./moves { Move }
 import ./report
@@ -23,8 +24,11 @@ test "near a zone's changes, the report is the same as with years more of its hi
     ("America/Sitka", 1867),        // It repeats a day, and its offsets have seconds.
   )
   crontab_text = "0 0 * * * long\n# duration: 1h\n30 0,2,23 * * * short"
-  timed =
-    jobs.with_durations([crontab.parse("tab", crontab_text)], ["long={each("1h", "100h")}"], none)
+  timed = duration_options.timed_jobs(
+    [crontab.parse("tab", crontab_text)],
+    ["long={each("1h", "100h")}"],
+    none,
+  )
   new_year = readings.midnight(Date { year, month: 1, day: 1 })
   history = Span { start: new_year - 1000 * day_seconds, end: new_year + 1000 * day_seconds }
   rules = tzdata.load(zone_name) else panic("no such zone")
@@ -46,7 +50,7 @@ test "near a zone's changes, the report is the same as with years more of its hi
 test "a move allows for a change during an early run that only the moved job's early run meets" {
   // The second job begins before Berlin's clock jumps forward, so it ends at 13:00 on April 7th.
   crontab_text = "0 0 7,16 4 * moved\n0 12 28 3 * early"
-  timed = jobs.with_durations([crontab.parse("tab", crontab_text)], [], "240h")
+  timed = duration_options.timed_jobs([crontab.parse("tab", crontab_text)], [], "240h")
   date = Date { year: 2026, month: 4, day: 16 }
   needed = reach(timed, date, date, timed[0].duration) else panic("it's far from the year 0")
   clock = clock_options.choose("Europe/Berlin", none, [], needed)

@@ -5,10 +5,10 @@ import system
 import time { Date }
 import ./clock_options
 import ./crontab { Crontab }
+import ./duration_options
 import ./findings
 import ./ignore_options
 import ./inquiry { Inquiry }
-import ./jobs
 import ./move_options
 import ./moves { Move }
 import ./refusal { Refusal }
@@ -97,7 +97,7 @@ fn read_inquiry(options: Options) -> (Inquiry, List<Crontab>, Move?) {
   last_date = options.to else options.from
   if last_date.is_before(options.from) { fail Refusal("--to is before --from") }
   crontabs = read_crontabs(options.files)
-  var timed = jobs.with_durations(crontabs, options.durations, options.default_duration)
+  var timed = duration_options.timed_jobs(crontabs, options.durations, options.default_duration)
   if not options.ignores.is_empty() and not options.moves.is_empty() {
     fail Refusal("--ignore can't be combined with --move: use --allow instead")
   }

@@ -1,4 +1,5 @@
 import ./crontab
+import ./duration_options
 
 const sample = """
   0 1 * * * backup --quick
@@ -11,7 +12,7 @@ const sample = """
 fn chosen(move_texts: List<Text>, allow_texts: List<Text> = [], text: Str = sample) -> Move? {
   crontabs = [crontab.parse("a/tab", text), crontab.parse("b/tab", "0 0 * * * sync")]
   saturday = Date { year: 2026, month: 1, day: 3 }
-  timed = jobs.with_durations(crontabs, [], "1m")
+  timed = duration_options.timed_jobs(crontabs, [], "1m")
   choose(timed, crontabs, move_texts, allow_texts, saturday, Date { ..saturday, day: 4 })
 }
 

@@ -2,8 +2,7 @@ const sample =
   "# duration: 2h\n0 1 * * * backup\n0 2 * * * backup --verify=all\n0 3 * * * billing\n"
 
 fn minutes(settings: List<Text>, default: Text? = "1m") -> List<Int> {
-  with_durations([crontab.parse("etc/tab", sample)], settings, default)
-    .map(job => job.duration / 60)
+  timed_jobs([crontab.parse("etc/tab", sample)], settings, default).map(job => job.duration / 60)
 }
 
 fn problems(settings: List<Text>, default: Text? = "1m") -> List<Text> {
@@ -24,14 +23,14 @@ test "a line is selected with or without its folder" {
 test "a line with no job is refused, and so is one that could be in either of two files" {
   expect problems(["tab:1=5m"]) == ["--duration tab:1=5m: there's no job on that line"]
   crontabs = [crontab.parse("a/tab", sample), crontab.parse("b/tab", sample)]
-  expect with_durations(crontabs, ["tab:2=5m"], "1m") fails Refusal {
+  expect timed_jobs(crontabs, ["tab:2=5m"], "1m") fails Refusal {
     messages: ["--duration tab:2: this could be a/tab:2 or b/tab:2: give the file's folders too"],
   }
 }
 
 test "an address is part of a command, unless its host is the name of a crontab" {
   crontabs = [crontab.parse("tab", "0 0 * * * dump db:5432\n0 0 * * * other")]
-  expect with_durations(crontabs, ["db:5432=1h"], "1m").map(job => job.duration / 60) == [60, 1]
+  expect timed_jobs(crontabs, ["db:5432=1h"], "1m").map(job => job.duration / 60) == [60, 1]
 }
 
 test "no duration is guessed" {
