@@ -7,7 +7,7 @@ import ./runs { names_reading, starts_at }
 import ./schedule { Schedule }
 
 // Whether a run of that duration starts at `start`, and is going at some time in `span`.
-pub spec fn is_going(
+pub spec fn starts_run_going_in(
   inquiry: Inquiry,
   schedule: Schedule,
   duration: Int,
@@ -27,7 +27,7 @@ pub spec fn overlaps_job(
   other: Job,
 ) -> Bool {
   any start: Instant {
-    is_going(inquiry, schedule, duration, range, start) and any theirs: Instant {
+    starts_run_going_in(inquiry, schedule, duration, range, start) and any theirs: Instant {
       starts_at(inquiry.clock, other.entry.schedule, theirs)
         and max(start, theirs) < min(start + duration, theirs + other.duration)
     }
@@ -42,7 +42,7 @@ pub spec fn overlaps_itself(
   duration: Int,
 ) -> Bool {
   any start: Instant {
-    is_going(inquiry, schedule, duration, range, start) and any own: Instant {
+    starts_run_going_in(inquiry, schedule, duration, range, start) and any own: Instant {
       starts_at(inquiry.clock, schedule, own)
         and own != start
         and max(start, own) < min(start, own) + duration

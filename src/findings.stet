@@ -126,7 +126,7 @@ fn Tally.longest_first(self) -> List<Collision> {
 pub data OverlapSummary {
   collisions: List<Collision>,  // Those with the longest overlaps come first.
   ignored_count: Int,           // How many overlaps have an ignored job, and so aren't in those.
-  is_still_going: List<Bool>,   // For each job, whether it outlasts the range and isn't ignored.
+  gets_warning: List<Bool>,     // For each job, whether it outlasts the range and isn't ignored.
   all_runs: ProofOnly<List<Run>>,
 }
 
@@ -252,9 +252,9 @@ fn sweep_runs(inquiry: Inquiry, limit: Size) -> Swept {
   claim result.summary.collisions.sum(collision => total(collision)) + result.summary.ignored_count
     == overlapping(result.summary.all_runs).size
 
-  claim result.summary.is_still_going.size == inquiry.jobs.size
+  claim result.summary.gets_warning.size == inquiry.jobs.size
   claim every index, job in inquiry.jobs {
-    result.summary.is_still_going[index]
+    result.summary.gets_warning[index]
       == (not job.is_ignored and runs_past(inquiry, job, range.end))
   }
 
@@ -286,7 +286,7 @@ fn sweep_runs(inquiry: Inquiry, limit: Size) -> Swept {
   summary = OverlapSummary {
     collisions,
     ignored_count: sweep.ignored_count,
-    is_still_going: inquiry.jobs.map(job => not job.is_ignored and is_going_at_end(inquiry, job)),
+    gets_warning: inquiry.jobs.map(job => not job.is_ignored and is_going_at_end(inquiry, job)),
     all_runs: proof_only(sweep.seen),
   }
 

@@ -1,5 +1,7 @@
 // Tries a job at every time that it could be moved to, and finds those that are clear.
-import ./clear_times { is_clear_time, is_going, is_steady, meets, overlaps_itself, overlaps_job }
+import ./clear_times {
+  is_clear_time, is_steady, meets, overlaps_itself, overlaps_job, starts_run_going_in,
+}
 import ./clock { Instant, Span }
 import ./inquiry { Inquiry }
 import ./jobs { Job }
@@ -23,7 +25,7 @@ fn starts_going(
 ) -> List<Instant> {
   claim is_rising(result)
   claim every start: Instant {
-    result.has(start) == is_going(inquiry, schedule, duration, span, start)
+    result.has(start) == starts_run_going_in(inquiry, schedule, duration, span, start)
   }
 
   if span.end <= span.start { return [] }
@@ -32,7 +34,7 @@ fn starts_going(
 
 spec fn Trial.is_complete(self, inquiry: Inquiry, range: Span, duration: Int) -> Bool {
   every start: Instant {
-    @starts.has(start) == is_going(inquiry, @schedule, duration, range, start)
+    @starts.has(start) == starts_run_going_in(inquiry, @schedule, duration, range, start)
   }
 }
 
@@ -81,7 +83,7 @@ fn Trial.meets_itself(self, inquiry: Inquiry, duration: Length) -> Bool {
   own = starts_going(inquiry, @schedule, duration, around_range(inquiry, duration))
   prove every start in own { starts_at(inquiry.clock, @schedule, start) }
   prove every start in @starts {
-    is_going(inquiry, @schedule, duration, inquiry.span(), start)
+    starts_run_going_in(inquiry, @schedule, duration, inquiry.span(), start)
   }
 
   @starts.any(start => {
@@ -123,7 +125,7 @@ fn Trial.meets_job(
   claim result == overlaps_job(inquiry, inquiry.span(), @schedule, duration, other)
 
   prove every start in @starts {
-    is_going(inquiry, @schedule, duration, inquiry.span(), start)
+    starts_run_going_in(inquiry, @schedule, duration, inquiry.span(), start)
   }
 
   @starts.any(start => has_start_between(theirs, start - other.duration, start + duration))
@@ -289,6 +291,6 @@ pub proof fn advice_is_safe(
 
   // The slot is clear, and yet `a` and `b` would show that b's job is in the way there.
   prove is_clear_time(inquiry, range, move, schedule)
-  prove is_going(inquiry, schedule, job.duration, range, a.start)
+  prove starts_run_going_in(inquiry, schedule, job.duration, range, a.start)
   prove starts_at(inquiry.clock, edited.jobs[b.job].entry.schedule, b.start)
 }

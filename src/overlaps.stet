@@ -4,17 +4,17 @@ import ./crowd { Crowd }
 import ./jobs { Job }
 import ./runs { Run }
 
-spec fn is_going(run: Run, instant: Instant) -> Bool { run.start <= instant < run.end }
+spec fn is_going_at(run: Run, instant: Instant) -> Bool { run.start <= instant < run.end }
 
 // Two runs that are both going at the instant when the later one starts.
 pub type Overlap { pub readonly earlier: Run, pub readonly later: Run }
-  claim is_going(@earlier, @later.start) and is_going(@later, @later.start)
+  claim is_going_at(@earlier, @later.start) and is_going_at(@later, @later.start)
 
 // How many seconds both runs are going.
 pub fn Overlap.length(self) -> Int {
   claim result > 0
   claim every instant: Instant {
-    (is_going(@earlier, instant) and is_going(@later, instant))
+    (is_going_at(@earlier, instant) and is_going_at(@later, instant))
       == (@later.start <= instant < @later.start + result)
   }
 

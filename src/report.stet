@@ -182,11 +182,11 @@ fn collision_part(inquiry: Inquiry, collision: Collision) -> Text {
   text
 }
 
-fn still_going_notes(jobs: [Job], is_still_going: [Bool]) -> Text {
+fn still_going_warnings(jobs: [Job], gets_warning: [Bool]) -> Text {
   note = "is still going when the range ends. A later --to would show any overlaps after that."
   var text = ""
   for index, job in jobs {
-    if is_still_going[index] { text.add(safe_line("{job.entry.place()} {note}", 2)) }
+    if gets_warning[index] { text.add(safe_line("{job.entry.place()} {note}", 2)) }
   }
 
   text
@@ -199,8 +199,8 @@ fn overlaps_section(inquiry: Inquiry, summary: OverlapSummary) -> Text {
   }
 
   if parts.is_empty() { parts.push("  None in this range.\n") }
-  if summary.is_still_going.has(true) {
-    parts.push(still_going_notes(inquiry.jobs, summary.is_still_going))
+  if summary.gets_warning.has(true) {
+    parts.push(still_going_warnings(inquiry.jobs, summary.gets_warning))
   }
 
   "OVERLAPS\n" + parts.join("\n")
