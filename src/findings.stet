@@ -61,24 +61,37 @@ spec fn total(collision: Collision) -> Int {
   collision.ordinary_count + collision.due_to_clock_count
 }
 
+// Whether there's one summary for each two jobs that have a pair, and none for any others.
+spec fn summarizes_all(collisions: [Collision], pairs: [(Run, Run)]) -> Bool {
+  (every collision in collisions { summarizes(collision, pairs) })
+    and (every pair in pairs {
+      any collision in collisions { is_between(collision, pair) }
+    })
+    and collisions.all_distinct(collision => (collision.first_job, collision.second_job))
+}
+
 // Whether there's one summary for each two jobs that overlap and aren't ignored, and none for any
 // others.
-spec fn summarizes_all(collisions: [Collision], pairs: [(Run, Run)], jobs: [Job]) -> Bool {
+spec fn summarizes_unignored(
+  collisions: [Collision],
+  pairs: [(Run, Run)],
+  ignores: [Bool],
+) -> Bool {
   (every collision in collisions {
     summarizes(collision, pairs)
-      and not is_ignored(jobs, collision.first_job)
-      and not is_ignored(jobs, collision.second_job)
+      and not is_ignored(ignores, collision.first_job)
+      and not is_ignored(ignores, collision.second_job)
   })
     and (every pair in pairs {
-      has_ignored_job(jobs, pair) or any collision in collisions { is_between(collision, pair) }
+      has_ignored_job(ignores, pair) or any collision in collisions { is_between(collision, pair) }
     })
     and collisions.all_distinct(collision => (collision.first_job, collision.second_job))
 }
 
 // The pairs with ignored jobs make no difference to the other jobs' summaries.
-proof fn ignoring_keeps_summaries(collisions: [Collision], pairs: [(Run, Run)], jobs: [Job]) {
-  require summarizes_all(collisions, without_ignored(jobs, pairs), [])
-  claim summarizes_all(collisions, pairs, jobs)
+proof fn ignoring_keeps_summaries(collisions: [Collision], pairs: [(Run, Run)], ignores: [Bool]) {
+  require summarizes_all(collisions, without_ignored(ignores, pairs))
+  claim summarizes_unignored(collisions, pairs, ignores)
 }
 
 // The summaries of the overlaps that have been found so far.
@@ -113,7 +126,7 @@ fn Tally.record_all(edit self, found: [Overlap], limit: Size) {
 }
 
 fn Tally.longest_first(self) -> List<Collision> {
-  claim summarizes_all(result, @recorded, [])
+  claim summarizes_all(result, @recorded)
   claim result.sum(collision => total(collision)) == @recorded.size
   claim result.sorted((a, b) => a.longest > b.longest)
 
@@ -230,6 +243,7 @@ data Swept { run_counts: List<Int>, summary: OverlapSummary }
 // Returns each job's count of runs, and their overlaps, from one pass over the runs.
 fn sweep_runs(inquiry: Inquiry, limit: Size) -> Swept {
   spec range = inquiry.span()
+  spec ignores = inquiry.jobs.map(job => job.is_ignored)
 
   // The findings are about every run that's going in the range, each once, and no others.
   claim is_in_order(result.summary.all_runs)
@@ -239,14 +253,14 @@ fn sweep_runs(inquiry: Inquiry, limit: Size) -> Swept {
 
   claim counts_starts(result.run_counts, result.summary.all_runs, range)
   claim result.run_counts.size == inquiry.jobs.size
-  claim summarizes_all(
+  claim summarizes_unignored(
     result.summary.collisions,
     overlapping(result.summary.all_runs),
-    inquiry.jobs,
+    ignores,
   )
   claim result.summary.collisions.sorted((a, b) => a.longest > b.longest)
   claim result.summary.ignored_count
-    == overlapping(result.summary.all_runs).count(pair => has_ignored_job(inquiry.jobs, pair))
+    == overlapping(result.summary.all_runs).count(pair => has_ignored_job(ignores, pair))
 
   // Whichever jobs are ignored, no overlap is lost or counted twice.
   claim result.summary.collisions.sum(collision => total(collision)) + result.summary.ignored_count
@@ -258,19 +272,20 @@ fn sweep_runs(inquiry: Inquiry, limit: Size) -> Swept {
       == (not job.is_ignored and runs_past(inquiry, job, range.end))
   }
 
-  var expansion = Expansion(inquiry), sweep = Sweep(inquiry.jobs), tally = Tally()
+  var expansion = Expansion(inquiry), tally = Tally()
+  var sweep = Sweep(inquiry.jobs.map(job => job.is_ignored))
   range_start = expansion.range.start
   var run_counts = List.filled(inquiry.jobs.size, 0)
   while expansion.next_batch() is some(batch) {
     invariant sweep.seen == expansion.given
-      and tally.recorded == without_ignored(inquiry.jobs, overlapping(sweep.seen))
+      and tally.recorded == without_ignored(ignores, overlapping(sweep.seen))
     invariant sweep.now
       == if sweep.seen.last() is some(last) { last.start } else { Int.min_value() }
 
     spec before = sweep.seen
     for index, run in batch {
       invariant sweep.seen == before + batch[..index]
-        and tally.recorded == without_ignored(inquiry.jobs, overlapping(sweep.seen))
+        and tally.recorded == without_ignored(ignores, overlapping(sweep.seen))
       invariant sweep.now
         == if sweep.seen.last() is some(last) { last.start } else { Int.min_value() }
       invariant counts_starts(run_counts, sweep.seen, range)
@@ -282,7 +297,7 @@ fn sweep_runs(inquiry: Inquiry, limit: Size) -> Swept {
   }
 
   collisions = tally.longest_first()
-  proof ignoring_keeps_summaries(collisions, overlapping(sweep.seen), inquiry.jobs)
+  proof ignoring_keeps_summaries(collisions, overlapping(sweep.seen), ignores)
   summary = OverlapSummary {
     collisions,
     ignored_count: sweep.ignored_count,

@@ -1,7 +1,6 @@
 // Finds the runs that are going at the same real time.
 import ./clock { Instant }
 import ./crowd { Crowd }
-import ./jobs { Job }
 import ./runs { Run }
 
 spec fn is_going_at(run: Run, instant: Instant) -> Bool { run.start <= instant < run.end }
@@ -58,66 +57,68 @@ pub spec fn overlapping(all_runs: [Run]) -> [(Run, Run)] {
       .map(other => (other, last))
 }
 
-pub spec fn is_ignored(jobs: [Job], index: Size) -> Bool {
-  index < jobs.size and jobs[index].is_ignored
+// `ignores` says, for each job, whether it's ignored.
+pub spec fn is_ignored(ignores: [Bool], index: Size) -> Bool {
+  index < ignores.size and ignores[index]
 }
 
-pub spec fn has_ignored_job(jobs: [Job], pair: (Run, Run)) -> Bool {
-  is_ignored(jobs, pair.0.job) or is_ignored(jobs, pair.1.job)
+pub spec fn has_ignored_job(ignores: [Bool], pair: (Run, Run)) -> Bool {
+  is_ignored(ignores, pair.0.job) or is_ignored(ignores, pair.1.job)
 }
 
-pub spec fn without_ignored(jobs: [Job], pairs: [(Run, Run)]) -> [(Run, Run)] {
-  pairs.filter(pair => not has_ignored_job(jobs, pair))
+pub spec fn without_ignored(ignores: [Bool], pairs: [(Run, Run)]) -> [(Run, Run)] {
+  pairs.filter(pair => not has_ignored_job(ignores, pair))
 }
 
 // Takes runs in order of their starts, and keeps only those that are still going. Overlaps with
 // ignored jobs are counted without being paired up, since a year can have billions.
 pub type Sweep {
-  pub readonly jobs: List<Job>,
+  pub readonly ignores: List<Bool>,  // For each job.
   pub readonly now: Instant,
   going: List<Run>,
-  ignored: Crowd,
+  ignored_runs: Crowd,
   pub readonly ignored_count: Int,
   pub readonly seen: ProofOnly<List<Run>>,
 }
   claim every run in @seen { run.start <= @now }
-  claim @going == @seen.filter(run => run.end > @now and not is_ignored(@jobs, run.job))
-  claim @ignored.now == @now and @ignored.added == @seen.filter(run => is_ignored(@jobs, run.job))
-  claim @ignored_count == overlapping(@seen).count(pair => has_ignored_job(@jobs, pair))
+  claim @going == @seen.filter(run => run.end > @now and not is_ignored(@ignores, run.job))
+  claim @ignored_runs.now == @now
+    and @ignored_runs.added == @seen.filter(run => is_ignored(@ignores, run.job))
+  claim @ignored_count == overlapping(@seen).count(pair => has_ignored_job(@ignores, pair))
 
-pub fn Sweep.new(take jobs: List<Job>) -> Sweep {
-  claim result.seen == [] and result.now == Int.min_value() and identical(result.jobs, jobs)
+pub fn Sweep.new(take ignores: List<Bool>) -> Sweep {
+  claim result.seen == [] and result.now == Int.min_value() and identical(result.ignores, ignores)
 
   Sweep {
-    jobs,
+    ignores,
     now: Int.min_value(),
     going: [],
-    ignored: Crowd(),
+    ignored_runs: Crowd(),
     ignored_count: 0,
     seen: proof_only([]),
   }
 }
 
 // A run that has ended by one instant has ended by any later one.
-proof fn narrowing(jobs: [Job], seen: [Run], now: Instant, later: Instant) {
+proof fn narrowing(ignores: [Bool], seen: [Run], now: Instant, later: Instant) {
   require now <= later
   claim seen
-      .filter(run => run.end > now and not is_ignored(jobs, run.job))
+      .filter(run => run.end > now and not is_ignored(ignores, run.job))
       .filter(run => run.end > later)
-    == seen.filter(run => run.end > later and not is_ignored(jobs, run.job))
+    == seen.filter(run => run.end > later and not is_ignored(ignores, run.job))
 
-  if seen.size > 0 { narrowing(jobs, seen[..seen.size - 1], now, later) }
+  if seen.size > 0 { narrowing(ignores, seen[..seen.size - 1], now, later) }
 }
 
 // Drops the runs that have ended by `now`. Runs that start together share that work.
 fn Sweep.advance(edit self, now: Instant) {
   proved require @now <= now
-  claim @now == now and @seen == old @seen and identical(@jobs, old @jobs)
+  claim @now == now and @seen == old @seen and identical(@ignores, old @ignores)
 
   if now == @now { return }
-  proof narrowing(@jobs, @seen, @now, now)
+  proof narrowing(@ignores, @seen, @now, now)
   @going.retain(run => run.end > now)
-  @ignored.advance(now)
+  @ignored_runs.advance(now)
   @now = now
 }
 
@@ -129,42 +130,41 @@ spec fn new_pairs(seen: [Run], run: Run) -> [(Run, Run)] {
 }
 
 // The latest run meets just those that haven't ended, whether they're ignored or not.
-proof fn splitting(jobs: [Job], seen: [Run], run: Run) {
+proof fn splitting(ignores: [Bool], seen: [Run], run: Run) {
   require every other in seen { other.start <= run.start }
 
-  spec going = seen.filter(other => other.end > run.start and not is_ignored(jobs, other.job))
-  spec ignored = seen.filter(other => is_ignored(jobs, other.job))
-  claim new_pairs(seen, run).count(pair => has_ignored_job(jobs, pair))
+  spec going = seen.filter(other => other.end > run.start and not is_ignored(ignores, other.job))
+  spec ignored = seen.filter(other => is_ignored(ignores, other.job))
+  claim new_pairs(seen, run).count(pair => has_ignored_job(ignores, pair))
     == ignored.count(other => other.end > run.start)
-      + if is_ignored(jobs, run.job) { going.size } else { 0 }
-  claim without_ignored(jobs, new_pairs(seen, run))
-    == if is_ignored(jobs, run.job) { [] } else { going.map(other => (other, run)) }
+      + if is_ignored(ignores, run.job) { going.size } else { 0 }
+  claim without_ignored(ignores, new_pairs(seen, run))
+    == if is_ignored(ignores, run.job) { [] } else { going.map(other => (other, run)) }
 
-  if seen.size > 0 { splitting(jobs, seen[..seen.size - 1], run) }
+  if seen.size > 0 { splitting(ignores, seen[..seen.size - 1], run) }
 }
 
 // Of the overlaps of `run` with the runs that were added before it, counts those with an ignored
 // job, and returns the rest.
 pub fn Sweep.add(edit self, run: Run) -> List<Overlap> {
-  require @now <= run.start
   proved require @now <= run.start
-  claim @seen == old @seen + [run] and @now == run.start and identical(@jobs, old @jobs)
+  claim @seen == old @seen + [run] and @now == run.start and identical(@ignores, old @ignores)
 
   // Ignored jobs aside, there's one overlap for each earlier run that shares some time with this
   // one, and no others.
   claim every overlap in result { overlap.later == run }
-  claim without_ignored(@jobs, overlapping(@seen))
-    == without_ignored(@jobs, overlapping(old @seen))
+  claim without_ignored(@ignores, overlapping(@seen))
+    == without_ignored(@ignores, overlapping(old @seen))
       + result.map(overlap => (overlap.earlier, overlap.later))
 
   @advance(run.start)
-  proof splitting(@jobs, @seen, run)
+  proof splitting(@ignores, @seen, run)
   prove overlapping(@seen + [run]) == overlapping(@seen) + new_pairs(@seen, run)
   @seen = proof_only(@seen + [run])
-  @ignored_count += @ignored.size()
-  if @jobs[run.job].is_ignored {
+  @ignored_count += @ignored_runs.size()
+  if @ignores[run.job] {
     @ignored_count += @going.size
-    @ignored.add(run)
+    @ignored_runs.add(run)
     return []
   }
 

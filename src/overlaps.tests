@@ -1,11 +1,7 @@
-import ./helpers { day_in_berlin }
-
-fn three_jobs() -> List<Job> { day_in_berlin("2026-01-05", "0 0 * * * a\n".repeat(3)).jobs }
-
 fn run(job: Size, start: Int, end: Int, offset: Int = 0) -> Run { Run { job, start, end, offset } }
 
 fn sweep(all_runs: [Run]) -> List<Overlap> {
-  var state = Sweep(three_jobs())
+  var state = Sweep([false, false, false])
   var found = List<Overlap>()
   for each_run in all_runs { found.append(state.add(each_run)) }
   found
@@ -32,10 +28,7 @@ test "a long run outlasts the short ones inside it, and can meet its own next st
 }
 
 test "an ignored job's runs are counted until they end, in whatever order they do" {
-  var timed = three_jobs()
-  timed[0].is_ignored = true
-  timed[1].is_ignored = true
-  var state = Sweep(timed), counts = List<Int>()
+  var state = Sweep([true, true, false]), counts = List<Int>()
   for next in [
     run(0, 0, 100),
     run(1, 0, 20),
