@@ -47,8 +47,12 @@ pub fn timed_jobs(crontabs: [Crontab], setting_texts: [Text], default_text: Text
   // A mistyped setting would otherwise leave its job with the default, and hide its overlaps.
   for index, setting in settings {
     if used.has(index) { continue }
-    reason = setting.selector.why_no_job(crontabs)
-      else "later --duration options override it for every job that it matches"
+    reason = if entries.any(entry => setting.selector.picks(entry)) {
+      "later --duration options override it for every job that it matches"
+    } else {
+      setting.selector.why_no_job()
+    }
+
     messages.push("--duration {setting_texts[index]}: {reason}")
   }
 

@@ -37,6 +37,8 @@ test "each --ignore has to pick a job" {
   expect problem(["poll", "nope"])
     == "--ignore nope: no job has that FILE:LINE, or that text in its command"
   expect problem(["a/tab:4"]) == "--ignore a/tab:4: there's no job on that line"
+  huge = "a/tab:99999999999999999999"
+  expect problem([huge]) == "--ignore {huge}: there's no job on that line"
   line = each(1, 2, 4)
   expect problem(["tab:{line}"])
     == "--ignore tab:{line}: this could be a/tab:{line} or b/tab:{line}: give the file's folders too"

@@ -6,26 +6,28 @@ import ./moves { Move }
 import ./readings
 import ./refusal { Refusal }
 import ./runs
-import ./selectors { Selector }
+import ./selectors
 
-// The positions in `timed` of the jobs that any of them picks, in order.
-fn positions(timed: [Job], chosen: [Selector]) -> List<Size> {
+// The positions in `timed` of the jobs that `option`'s JOB picks. There's at least one.
+fn positions(timed: [Job], crontabs: [Crontab], option: Str, text: Str) -> List<Size> {
+  selector = selectors.parse(option, text, crontabs)
   var picked = List<Size>()
   for index, job in timed {
-    if chosen.any(selector => selector.picks(job.entry)) { picked.push(index) }
+    if selector.picks(job.entry) { picked.push(index) }
   }
 
+  if picked.is_empty() { fail Refusal("{option} {text}: {selector.why_no_job()}") }
   picked
 }
 
 fn moved_job(
   timed: [Job],
   crontabs: [Crontab],
-  text: Text,
+  text: Str,
   first_date: Date,
   last_date: Date,
 ) -> Size {
-  picked = positions(timed, selectors.parse_each("--move", [text], crontabs))
+  picked = positions(timed, crontabs, "--move", text)
   if picked.size > 1 {
     places = picked.map(index => timed[index].entry.place()).join(", ")
     fail Refusal("--move {text}: this picks several jobs ({places}): give one job's FILE:LINE")
@@ -63,5 +65,7 @@ pub fn choose(
   }
 
   job = moved_job(timed, crontabs, move_texts[0], first_date, last_date)
-  Move { job, allowed: positions(timed, selectors.parse_each("--allow", allow_texts, crontabs)) }
+  var allowed = allow_texts.flat_map(text => positions(timed, crontabs, "--allow", text)).sorted()
+  allowed.dedup()
+  Move { job, allowed }
 }

@@ -14,9 +14,7 @@ pub fn Selector.picks(self, entry: Entry) -> Bool {
   }
 }
 
-// It's none if it picks a job.
-pub fn Selector.why_no_job(self, crontabs: [Crontab]) -> Str? {
-  if crontabs.any(tab => tab.entries.any(entry => @picks(entry))) { return none }
+pub fn Selector.why_no_job(self) -> Str {
   match self {
     :line(_, _) => "there's no job on that line"
     :command_part(_) => "no job has that FILE:LINE, or that text in its command"
@@ -51,13 +49,4 @@ pub fn parse(option: Str, text: Str, crontabs: [Crontab]) -> Selector {
       fail Refusal("{option} {text}: this could be {places}: give the file's folders too")
     }
   }
-}
-
-// Parses each of an option's JOBs, and stops at the first that picks no job.
-pub fn parse_each(option: Str, texts: [Text], crontabs: [Crontab]) -> List<Selector> {
-  texts.map(text => {
-    selector = parse(option, text, crontabs)
-    if selector.why_no_job(crontabs) is some(reason) { fail Refusal("{option} {text}: {reason}") }
-    selector
-  })
 }

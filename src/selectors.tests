@@ -1,6 +1,6 @@
 // The places of the jobs that `text` picks.
-fn picked(text: Text, crontabs: [Crontab]) -> List<Text> {
-  selector = parse_each("--ignore", [text], crontabs)[0]
+fn picked(text: Str, crontabs: [Crontab]) -> List<Text> {
+  selector = parse("--ignore", text, crontabs)
   crontabs
     .flat_map(tab => tab.entries)
     .filter(entry => selector.picks(entry))
@@ -12,5 +12,5 @@ test "after a crontab's name, any number is a line, and anything else is part of
   crontabs = [crontab.parse("tab", "0 0 * * * sync {huge} tab:2/srv\n0 0 * * * other")]
   expect picked(each("tab:", "tab:2/srv"), crontabs) == ["tab:1"]
   expect picked("tab:02", crontabs) == ["tab:2"]
-  expect picked(huge, crontabs) fails Refusal { .. }
+  expect picked(huge, crontabs) == []
 }
